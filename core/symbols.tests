@@ -1,0 +1,41 @@
+// Shows each token as it was written, with a ? after one that's unknown.
+fn scanned(known: Str, text: Str) -> Text {
+  var symbols = Symbols()
+  for index, symbol in known.words().list() { _ = symbols.add(symbol, :sound(index, :vowel)) }
+
+  written = glyphs(text)
+  symbols.scan(glyph_keys(written))
+    .map(token => {
+      written[token.start..token.end].join("") + if token.meaning is none { "?" } else { "" }
+    })
+    .join("|")
+}
+
+test "the longest symbol wins" { expect scanned("t ʃ tʃ a aɪ ɪ", "tʃaɪt") == "tʃ|aɪ|t" }
+
+test "a shorter symbol wins if the rest can't be read otherwise" {
+  expect scanned("a ai iː", "aiː") == "a|iː"
+}
+
+test "a letter with a diacritic or a tie isn't the plain letter" {
+  expect scanned("n t s", "nn̩t͡sts") == "n|n̩?|t͡s?|t|s"
+}
+
+test "an accent may be encoded either way" {
+  written = each("\u{e3}", "a\u{303}")
+  expect scanned(each("\u{e3}", "a\u{303}"), written) == written
+}
+
+test "any kind of space is known" { expect not scanned("a", "a a\u{a0}a\ta\r\n").contains("?") }
+
+test "a symbol can't be given a second meaning" {
+  var symbols = Symbols()
+  expect symbols.add("\u{e3}", :sound(0, :vowel))
+  expect symbols.add("a\u{303}", :sound(0, :vowel))
+  expect not symbols.add("a\u{303}", :sound(1, :vowel))
+}
+
+test "the glyphs of a text make up all of it" (before: Text, after: Text, is_tied: Bool) {
+  text = before + (if is_tied { "\u{361}" } else { "" }) + after
+  expect glyphs(text).join("") == text
+}
