@@ -1,0 +1,94 @@
+// What the user supplies, and a text format to write it in. README.md describes the format.
+
+import unicode
+import ./misleading { Anchor, Misleading }
+import ./phones { Kind }
+import ./positions { Position, Spelling }
+
+pub data Sound {
+  kind: Kind,
+  symbols: List<Text>,        // The ways that a transcription may write it.
+  spellings: List<Spelling>,  // In order of preference.
+  example: Text,              // What the key says of it, such as "a in about".
+}
+
+pub data Scheme {
+  sounds: List<Sound>,
+  // The groups of consonants that may begin a syllable, in phonetic symbols.
+  clusters: List<Text> = [],
+  // Any one consonant may begin a syllable, apart from these.
+  coda_only: List<Text> = [],
+  misleading: List<Misleading> = [],
+  primary_stress: List<Text> = ["ˈ"],
+  secondary_stress: List<Text> = ["ˌ"],
+  syllable_break: List<Text> = ["."],
+}
+
+pub data ParseError { line_number: Size, problem: LineProblem }
+
+pub type LineProblem = unknown_keyword(Text) | unknown_position(Text) | wrong_columns
+
+pub ParseError is Shown {
+  fn text(self) -> Text {
+    "line {@line_number}: " + match @problem {
+      :unknown_keyword(word) => "a line can't begin with \"{word}\""
+      :unknown_position(name) => "\"{name}\" isn't a position that this line can have"
+      :wrong_columns => "a sound is written as KIND SYMBOLS | SPELLINGS | EXAMPLE"
+    }
+  }
+}
+
+// Reads a scheme's text. Whether its parts agree is checked when a Respeller is made from it.
+pub fn Scheme.parse(text: Str) -> Scheme fails ParseError {
+  var scheme = Scheme { sounds: [] }
+  for index, line in text.lines() {
+    scheme.add_line(line) catch problem { fail ParseError { line_number: index + 1, problem } }
+  }
+
+  scheme
+}
+
+fn Scheme.add_line(edit self, line: Str) {
+  words: List<Text> = unicode.words(line).map(word => "{word}")
+  keyword = words.first() else return
+  if keyword.starts_with("#") { return }
+
+  rest = words[1..]
+  match keyword {
+    "clusters" => @clusters.extend(rest)
+    "coda_only" => @coda_only.extend(rest)
+    "misleading" => @misleading.append(rest.map(word => parse_misleading(word)))
+    "primary_stress" => @primary_stress.extend(rest)
+    "secondary_stress" => @secondary_stress.extend(rest)
+    "syllable_break" => @syllable_break.extend(rest)
+    else => {
+      kind = Kind.from_name(keyword) else fail LineProblem.unknown_keyword(keyword)
+      @sounds.push(parse_sound(kind, rest))
+    }
+  }
+}
+
+fn parse_sound(kind: Kind, words: [Text]) -> Sound {
+  [symbols, spellings, example] =
+    words.split_where(word => word == "|") else fail LineProblem.wrong_columns
+  Sound {
+    kind,
+    symbols,
+    spellings: spellings.map(word => parse_spelling(word)),
+    example: example.join(" "),
+  }
+}
+
+fn parse_spelling(word: Str) -> Spelling {
+  (letters, suffix) = word.cut(':')
+  name = suffix else return Spelling { letters }
+  position = Position.from_name(name) else fail LineProblem.unknown_position(name)
+  Spelling { letters, position }
+}
+
+fn parse_misleading(word: Str) -> Misleading {
+  (letters, suffix) = word.cut(':')
+  name = suffix else return Misleading { letters }
+  anchor = Anchor.from_name(name) else fail LineProblem.unknown_position(name)
+  Misleading { letters, anchor }
+}

@@ -1,0 +1,52 @@
+test "each kind of line is read" {
+  text = """
+    # A comment, and then a blank line.
+
+    short_vowel ɪ I | i:closed ih | i in sit
+    clusters pl
+    clusters str sp
+    coda_only ŋ
+    misleading ge bow:whole
+    primary_stress '
+    secondary_stress ,
+    syllable_break -
+    """
+
+  expect Scheme.parse(text) == Scheme {
+    sounds: [
+      Sound {
+        kind: :short_vowel,
+        symbols: ["ɪ", "I"],
+        spellings: [Spelling { letters: "i", position: :closed }, Spelling { letters: "ih" }],
+        example: "i in sit",
+      },
+    ],
+    clusters: ["pl", "str", "sp"],
+    coda_only: ["ŋ"],
+    misleading: [Misleading { letters: "ge" }, Misleading { letters: "bow", anchor: :whole }],
+    primary_stress: ["ˈ", "'"],
+    secondary_stress: ["ˌ", ","],
+    syllable_break: [".", "-"],
+  }
+}
+
+test "a symbol may hold a colon or a bar, as in X-SAMPA" {
+  expect Scheme.parse(`vowel i: |\ | ee | see`).sounds[0].symbols == ["i:", `|\`]
+}
+
+test "a file may have a byte order mark and Windows line endings" {
+  expect Scheme.parse("\u{feff}clusters pl\r\nclusters pr\r\n").clusters == ["pl", "pr"]
+}
+
+test "a mistake is reported with its line" {
+  expect Scheme.parse("\nvowl a | ah | spa") fails ParseError {
+    line_number: 2,
+    problem: :unknown_keyword("vowl"),
+  }
+
+  expect Scheme.parse("vowel a | ah") fails ParseError { line_number: 1, problem: :wrong_columns }
+  expect Scheme.parse(each("vowel a | ah:last | spa", "misleading ge:last")) fails ParseError {
+    line_number: 1,
+    problem: :unknown_position("last"),
+  }
+}
