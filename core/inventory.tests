@@ -1,0 +1,54 @@
+fn inventory_with(lines: Str) -> Inventory {
+  base = """
+    consonant t | t | tie
+    consonant s | s | sigh
+    consonant ts | ts | cats
+    vowel a | ah | spa
+    """
+  Inventory(Scheme.parse("{base}\n{lines}"))
+}
+
+test "clusters are read as the table's sounds" {
+  onsets = inventory_with("clusters st t.s sts\ncoda_only ts").onsets
+  expect onsets == Onsets { clusters: [[1, 0], [0, 1], [1, 2]], coda_only: [2] }
+}
+
+test "a cluster is made of consonants, and the first may begin a syllable" {
+  cluster = each("sx", "sa", "ˈst", ".", "st")
+  expect inventory_with("clusters {cluster}\ncoda_only s") fails :invalid_cluster(_)
+  expect inventory_with(each("clusters tx", "clusters ta")) fails :invalid_cluster(_)
+  expect inventory_with("coda_only {each("a", "x", "st")}") fails :not_a_consonant(_)
+}
+
+test "a symbol has one meaning" {
+  expect inventory_with("vowel a | a | cat") fails :duplicate_symbol("a")
+  expect inventory_with("syllable_break t") fails :duplicate_symbol("t")
+}
+
+test "a sound has a symbol that can be matched" {
+  expect inventory_with("vowel | o | cot") fails :no_symbol("cot")
+  scheme = Scheme { sounds: [], syllable_break: [each("", "a b", "\u{303}")] }
+  expect Inventory(scheme) fails :invalid_symbol(_)
+}
+
+test "letters can't be mistaken for stress or a break" {
+  letters = each("KH", "k-h", "kh,", ":anywhere", "\u{303}")
+  expect inventory_with("consonant x | {letters} | loch") fails :invalid_letters(_)
+  expect inventory_with("misleading {letters}") fails :invalid_letters(_)
+}
+
+test "only a consonant may have a spelling with no capitals" {
+  expect inventory_with("consonant ʔ | ' | uh-oh").sounds.size == 5
+  expect inventory_with("vowel ə | ' | about") fails :no_capitals("'")
+}
+
+test "accented letters match however they're encoded" {
+  inventory = inventory_with("vowel y | u\u{308} | über\nmisleading {each("\u{fc}", "u\u{308}")}")
+  expect inventory.avoider.found_in(inventory.sounds[4].spellings[0].letters).size == 1
+}
+
+test "a sound has spellings for just the positions that it can be in" {
+  expect inventory_with("vowel o | o:closed | cot") fails :incomplete_spellings("o")
+  expect inventory_with("consonant k | | key") fails :incomplete_spellings("k")
+  expect inventory_with("vowel o | o:coda oh | go") fails :impossible_position("o", :coda)
+}
