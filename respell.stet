@@ -28,7 +28,7 @@ pub type UnknownSymbol = transcription.UnknownSymbol
 
 pub type Respeller { inventory: Inventory }
 
-pub data Respelling { text: Text, words: List<List<Syllable>> }
+pub data Respelling { text: Text, key: List<SpelledSound>, words: List<List<Syllable>> }
 
 pub data Syllable {
   sounds: List<SpelledSound>,
@@ -49,7 +49,23 @@ pub fn Respeller.new(rules: Scheme) -> Respeller fails SchemeError {
 pub fn Respeller.respell(self, text: Str) -> Respelling fails TranscriptionError {
   words = transcription.read_words(text, @inventory.symbols).map(word => @spell_word(word))
   hyphenated = words.map(word => word.map(syllable => syllable.text()).join("-"))
-  Respelling { text: hyphenated.join(" "), words }
+  sounds = words.flat_map(word => word.flat_map(syllable => syllable.sounds))
+  Respelling { text: hyphenated.join(" "), key: key_for(sounds), words }
+}
+
+// Returns one key for a whole directory or glossary, sorted by spelling.
+pub fn combined_key(respellings: [Respelling]) -> List<SpelledSound> {
+  var entries = Set<SpelledSound>()
+  for respelling in respellings { entries.extend(respelling.key) }
+  entries.keys().sorted_by(entry => (entry.letters[..], entry.symbol[..]))
+}
+
+// Lists each spelling of each sound once, in order of first use.
+fn key_for(sounds: [SpelledSound]) -> List<SpelledSound> {
+  claim every sound in sounds { result.has(sound) }
+  claim every entry in result { sounds.has(entry) }
+
+  Set.of(sounds).keys()
 }
 
 fn Respeller.spell_word(self, word: [Phone]) -> List<Syllable> {
@@ -85,6 +101,11 @@ pub Syllable is Shown {
     letters = @sounds.map(sound => sound.letters).join("")
     if @stress == :primary { unicode.upper(letters) } else { letters }
   }
+}
+
+// A line of the key, such as "uh: a in about".
+pub SpelledSound is Shown {
+  fn text(self) -> Text { "{@letters}: {@example}" }
 }
 
 // Whether this is the phone's sound, with one of the table's spellings for it.

@@ -43,3 +43,14 @@ test "a hyphen breaks up a sequence" {
 test "an unknown symbol gives no respelling" {
   expect respelled("nɛx") fails :unknown_symbols([UnknownSymbol { symbol: "x", offset: 3 }])
 }
+
+test "the key has each spelling that's used, once, in order of first use" {
+  expect respelled("kɪˈnɛtɪk").key.map(entry => "{entry}")
+    == ["k: k in key", "ih: i in sit", "n: n in no", "e: e in bed", "t: t in tie", "i: i in sit"]
+}
+
+test "a combined key covers several respellings, sorted by spelling" {
+  key = combined_key([respelled("ˈgɛt"), respelled("ˈɛɡ")])
+  expect key.map(entry => entry.letters) == ["e", "g", "gh", "t"]
+  expect combined_key([]).is_empty()
+}

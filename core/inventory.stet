@@ -18,6 +18,7 @@ pub type Inventory {
 // A case holds the symbol, letters or cluster at fault. For no_symbol, it's the sound's example.
 pub type SchemeError =
   | no_symbol(Text)
+  | no_example(Text)
   | invalid_symbol(Text)
   | duplicate_symbol(Text)
   | invalid_letters(Text)
@@ -31,6 +32,7 @@ pub SchemeError is Shown {
   fn text(self) -> Text {
     match self {
       :no_symbol(example) => "the sound with the example \"{example}\" has no symbol"
+      :no_example(symbol) => "\"{symbol}\" has no example for the key"
       :invalid_symbol(symbol) => "\"{symbol}\" is empty, has a space or begins with a diacritic"
       :duplicate_symbol(symbol) => "\"{symbol}\" has two meanings"
       :invalid_letters(letters) => "\"{letters}\" isn't made of lower-case letters and apostrophes"
@@ -54,6 +56,8 @@ pub fn Inventory.new(scheme: Scheme) -> Inventory {
 
 fn checked_sound(take sound: Sound) -> Sound {
   symbol = sound.symbols.first() else fail SchemeError.no_symbol(sound.example)
+  if sound.example.is_blank() { fail SchemeError.no_example(symbol) }
+
   for edit spelling in sound.spellings {
     spelling.letters = checked_letters(spelling.letters)
     if sound.kind.is_nucleus() and unicode.upper(spelling.letters) == spelling.letters {

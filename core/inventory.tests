@@ -52,3 +52,7 @@ test "a sound has spellings for just the positions that it can be in" {
   expect inventory_with("consonant k | | key") fails :incomplete_spellings("k")
   expect inventory_with("vowel o | o:coda oh | go") fails :impossible_position("o", :coda)
 }
+
+test "a sound has an example for the key" {
+  expect inventory_with("vowel o | oh |") fails :no_example("o")
+}
