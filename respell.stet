@@ -69,14 +69,26 @@ fn key_for(sounds: [SpelledSound]) -> List<SpelledSound> {
 }
 
 fn Respeller.spell_word(self, word: [Phone]) -> List<Syllable> {
-  syllables.divide(word, @inventory.onsets).map(span => @spell_syllable(word, span))
+  claim @spells_each(sounds_of(result), word)
+  claim every syllable in result { has_one_nucleus(syllable) }
+
+  spans = syllables.divide(word, @inventory.onsets)
+  var spelled = List<Syllable>()
+  for at, span in spans {
+    invariant @spells_each(sounds_of(spelled), word[..if at == 0 { 0 } else { spans[at - 1].end }])
+    invariant every syllable in spelled { has_one_nucleus(syllable) }
+
+    spelled.push(@spell_syllable(word, span))
+  }
+
+  spelled
 }
 
 fn Respeller.spell_syllable(self, word: [Phone], span: Span) -> Syllable {
-  require span.start <= span.nucleus < span.end <= word.size
+  proved require syllables.has_one_nucleus(word, span)
   claim result.stress == word[span.nucleus].stress
-  claim result.sounds.size == span.end - span.start
-  claim every at, spelled in result.sounds { @spells(spelled, word[span.start + at]) }
+  claim @spells_each(result.sounds, word[span.start..span.end])
+  claim has_one_nucleus(result)
 
   own = word[span.start..span.end]
   offers = List.filled_by(own.size, at => {
@@ -114,4 +126,14 @@ spec fn Respeller.spells(self, spelled: SpelledSound, phone: Phone) -> Bool {
   sound.symbols.first() == spelled.symbol
     and spelled.kind == phone.kind
     and any spelling in sound.spellings { spelling.letters == spelled.letters }
+}
+
+spec fn Respeller.spells_each(self, sounds: [SpelledSound], word: [Phone]) -> Bool {
+  sounds.size == word.size and every at, sound in sounds { @spells(sound, word[at]) }
+}
+
+spec fn sounds_of(word: [Syllable]) -> [SpelledSound] { word.flat_map(syllable => syllable.sounds) }
+
+spec fn has_one_nucleus(syllable: Syllable) -> Bool {
+  syllable.sounds.count(sound => sound.kind != :consonant) == 1
 }

@@ -90,7 +90,7 @@ spec fn covers(spans: [Span], size: Int) -> Bool {
     and every i in 1..spans.size { spans[i - 1].end == spans[i].start }
 }
 
-spec fn has_one_nucleus(word: [Phone], span: Span) -> Bool {
+pub spec fn has_one_nucleus(word: [Phone], span: Span) -> Bool {
   span.start <= span.nucleus < span.end <= word.size
     and every at in span.start..span.end { (word[at].kind != :consonant) == (at == span.nucleus) }
 }
