@@ -40,6 +40,13 @@ pub data Syllable {
 // The symbol is the first that the table gives for the sound, and the letters are in lower case.
 pub data SpelledSound { symbol: Text, kind: Kind, letters: Text, example: Text }
 
+const english_text: Str = embed "schemes/english.txt"
+
+// A scheme for English, to use as it is or to add to.
+pub fn english() -> Scheme {
+  Scheme.parse(english_text) catch _ { panic("the package's own scheme is well formed") }
+}
+
 // Checks a scheme. Make one Respeller, and use it for any number of transcriptions.
 pub fn Respeller.new(rules: Scheme) -> Respeller fails SchemeError {
   Respeller { inventory: Inventory(rules) }

@@ -1,0 +1,76 @@
+# Respells broad IPA for English, British or American. Copy it to start a scheme of your own.
+
+# kind    symbols   | spellings, best first     | example for the key
+consonant b         | b                         | b in bed
+consonant tʃ t͡ʃ ʧ   | tch:after_short_vowel ch  | ch in church
+consonant d         | d                         | d in dog
+consonant ð         | dh                        | th in this
+consonant f         | f                         | f in fan
+consonant ɡ g       | g gh:onset                | g in go
+consonant h         | h                         | h in hat
+consonant dʒ d͡ʒ ʤ   | j                         | j in jam
+consonant k         | k                         | k in key
+consonant x         | kh                        | ch in Scottish loch
+consonant l ɫ       | l                         | l in leg
+consonant m         | m                         | m in map
+consonant n         | n                         | n in net
+consonant ŋ         | ng                        | ng in sing
+consonant p         | p                         | p in pen
+consonant r ɹ       | rr:after_short_vowel r    | r in red
+consonant s         | s ss:coda                 | s in sun
+consonant ʃ         | sh                        | sh in ship
+consonant t         | t                         | t in top
+consonant θ         | th                        | th in thin
+consonant v         | v                         | v in van
+consonant w         | w                         | w in wet
+consonant ʍ         | wh                        | wh in which
+consonant j         | y                         | y in yes
+consonant z         | z                         | z in zoo
+consonant ʒ         | zh                        | s in measure
+
+short_vowel æ a     | a                         | a in cat
+short_vowel ɛ e     | e:closed eh               | e in bed
+short_vowel ɪ       | i:closed ih               | i in sit
+short_vowel ɒ       | o                         | o in hot
+short_vowel ʌ       | u:closed uh               | u in cup
+short_vowel ʊ       | uu                        | oo in foot
+
+vowel ə             | uh                        | a in about
+vowel ɑː ɑ          | ah                        | a in father
+vowel ɔː ɔ          | aw                        | aw in law
+vowel iː i          | ee                        | ee in see
+vowel uː u          | oo ooh                    | oo in moon
+vowel eɪ            | ay                        | ay in day
+vowel aɪ            | eye:syllable_start y:open igh | i in time
+vowel ɔɪ            | oy                        | oy in boy
+vowel oʊ əʊ         | oh                        | o in go
+vowel aʊ            | ow ou                     | ow in cow
+
+# Vowels with r. A bare ɪə or ʊə is left as two vowels, or it would take the ə of /ˈreɪdɪəʊ/.
+vowel ər əɹ ɚ                     | er          | er in letter
+vowel ɜː ɜːr ɜːɹ ɜr ɜɹ ɝ ɝː       | ur          | ur in fur
+vowel ɑːr ɑːɹ ɑr ɑɹ               | ar ahr      | ar in far
+vowel ɔːr ɔːɹ ɔr ɔɹ               | or awr      | or in fork
+vowel ɛː ɛə eə ɛər ɛəɹ eər eəɹ    | air         | air in hair
+vowel ɪər ɪəɹ                     | eer         | eer in deer
+vowel ʊər ʊəɹ                     | oor         | our in tour
+
+syllabic_consonant l̩ ɫ̩ | uhl | le in bottle
+syllabic_consonant m̩   | uhm | m in rhythm
+syllabic_consonant n̩   | uhn | on in button
+
+clusters pl bl kl ɡl fl sl pr br tr dr kr ɡr fr θr ʃr tw dw kw ɡw sw θw
+clusters pj bj tj dj kj ɡj mj nj fj vj hj
+clusters sp st sk sm sn sf spl spr str skr skw spj stj skj
+coda_only ŋ
+
+# A g that would be read as in gem.
+misleading ge gi gy
+# An s that would be read as z.
+misleading as:end es:end is:end os:end us:end ys:end ws:end hs:end ls:end ms:end ns:end rs:end
+# A vowel that would be read as in kind, put, book, snow, war or word.
+misleading ind:end ild:end pint:whole yy
+misleading put:whole pul:whole bul:whole ful:whole push:whole bush:whole puss:whole
+misleading ook:end foot:whole soot:whole good:whole hood:whole wood:whole
+misleading bow:whole low:end mow:whole row:end show:whole tow:end own:whole
+misleading war wor
