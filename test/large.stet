@@ -1,0 +1,31 @@
+// Respells inputs that are large enough to stall anything worse than linear time.
+
+import respell { Respeller }
+
+fn main() {
+  respeller = Respeller(respell.english())
+  count = 100_000
+
+  dictionary = List.filled_by(count, _ => respeller.respell("/fəˈnɛtɪk/"))
+  confirm(respell.combined_key(dictionary).size == 7, "a whole dictionary")
+
+  passage = respeller.respell("fəˈnɛtɪk ".repeat(count))
+  confirm("{passage.text} " == "fuh-NET-ik ".repeat(count), "a long passage")
+
+  word = respeller.respell("ˈɡɪv".repeat(count))
+  confirm("{word.text}-" == "GHIV-".repeat(count), "a long word")
+
+  syllable = respeller.respell("ˈɪ{"s".repeat(count)}ə")
+  confirm(syllable.text == "I{"S".repeat(count - 1)}-suh", "a long syllable")
+
+  _ = respeller.respell("ʘ".repeat(count)) catch error {
+    confirm(error is :unknown_symbols(found) and found.size == count, "many unknown symbols")
+    return
+  }
+
+  panic("unknown symbols were accepted")
+}
+
+fn confirm(is_right: Bool, what: Str) {
+  if not is_right { panic("wrong answer for {what}") }
+}
