@@ -31,16 +31,16 @@ pub type SchemeError =
 pub SchemeError is Shown {
   fn text(self) -> Text {
     match self {
-      :no_symbol(example) => "the sound with the example \"{example}\" has no symbol"
-      :no_example(symbol) => "\"{symbol}\" has no example for the key"
-      :invalid_symbol(symbol) => "\"{symbol}\" is empty, has a space or begins with a diacritic"
-      :duplicate_symbol(symbol) => "\"{symbol}\" has two meanings"
-      :invalid_letters(letters) => "\"{letters}\" isn't made of lower-case letters and apostrophes"
-      :no_capitals(letters) => "\"{letters}\" has no capitals to show that it's stressed"
-      :impossible_position(symbol, position) => "\"{symbol}\" is never in position {position.name}"
-      :incomplete_spellings(symbol) => "\"{symbol}\" has no spelling for some positions"
-      :invalid_cluster(cluster) => "\"{cluster}\" isn't consonants that may begin a syllable"
-      :not_a_consonant(symbol) => "\"{symbol}\" isn't one of the table's consonants"
+      :no_symbol(example) => "the sound with the example “{example}” has no symbol"
+      :no_example(symbol) => "“{symbol}” has no example for the key"
+      :invalid_symbol(symbol) => "“{symbol}” is empty, has a space or begins with a diacritic"
+      :duplicate_symbol(symbol) => "“{symbol}” has two meanings"
+      :invalid_letters(letters) => "“{letters}” isn't made of lower-case letters and apostrophes"
+      :no_capitals(letters) => "“{letters}” has no capitals to show that it's stressed"
+      :impossible_position(symbol, position) => "“{symbol}” is never in position {position.name}"
+      :incomplete_spellings(symbol) => "“{symbol}” has no spelling for some positions"
+      :invalid_cluster(cluster) => "“{cluster}” isn't consonants that may begin a syllable"
+      :not_a_consonant(symbol) => "“{symbol}” isn't one of the table's consonants"
     }
   }
 }

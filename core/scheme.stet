@@ -31,8 +31,8 @@ pub type LineProblem = unknown_keyword(Text) | unknown_position(Text) | wrong_co
 pub ParseError is Shown {
   fn text(self) -> Text {
     "line {@line_number}: " + match @problem {
-      :unknown_keyword(word) => "a line can't begin with \"{word}\""
-      :unknown_position(name) => "\"{name}\" isn't a position that this line can have"
+      :unknown_keyword(word) => "a line can't begin with “{word}”"
+      :unknown_position(name) => "“{name}” isn't a position that this line can have"
       :wrong_columns => "a sound is written as KIND SYMBOLS | SPELLINGS | EXAMPLE"
     }
   }

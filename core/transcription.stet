@@ -17,7 +17,7 @@ pub UnknownSymbol is Shown {
   fn text(self) -> Text {
     // The code points tell look-alikes apart, such as g and ɡ, and reveal invisible characters.
     codes = @symbol.char_list().map(char => "U+{Int(char).hex(4).upper_ascii()}")
-    "\"{@symbol}\" ({codes.join(" ")})"
+    "“{@symbol}” ({codes.join(" ")})"
   }
 }
 
@@ -25,8 +25,8 @@ pub TranscriptionError is Shown {
   fn text(self) -> Text {
     match self {
       :unknown_symbols(found) => "not in the table: {found.map(each => each.text()).join(", ")}"
-      :no_vowel(word) => "a syllable of \"{word}\" has no vowel or syllabic consonant"
-      :stray_stress(word) => "a stress mark in \"{word}\" has no syllable of its own"
+      :no_vowel(word) => "a syllable of “{word}” has no vowel or syllabic consonant"
+      :stray_stress(word) => "a stress mark in “{word}” has no syllable of its own"
       :empty => "the transcription is empty"
     }
   }

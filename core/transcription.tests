@@ -38,7 +38,7 @@ test "every unknown symbol is reported, with its place" {
       UnknownSymbol { symbol: "t̪", offset: 6 },
       UnknownSymbol { symbol: "x", offset: 10 },
     ])
-    expect "{error}" == `not in the table: "x" (U+0078), "t̪" (U+0074 U+032A), "x" (U+0078)`
+    expect "{error}" == `not in the table: “x” (U+0078), “t̪” (U+0074 U+032A), “x” (U+0078)`
     return
   }
 
