@@ -72,5 +72,5 @@ misleading as:end es:end is:end os:end us:end ys:end ws:end hs:end ls:end ms:end
 misleading ind:end ild:end pint:whole yy
 misleading put:whole pul:whole bul:whole ful:whole push:whole bush:whole puss:whole
 misleading ook:end foot:whole soot:whole good:whole hood:whole wood:whole
-misleading bow:whole low:end mow:whole row:end show:whole tow:end own:whole
+misleading bow:whole bowl:whole low:end mow:whole row:end show:whole tow:end own:whole
 misleading war wor

@@ -28,5 +28,5 @@ test "a dot keeps two symbols from being read as one" { expect said("ˈnʌt.ʃɛ
 
 test "spellings that would be said wrongly are avoided" {
   expect said("ˈɡɪv ˈɡaɪ ˈɡiːs") == "GHIV GHY GHEESS"
-  expect said("ˈwɪnd ˈpʌt ˈluːk ˈbaʊ ˈwɔːrm") == "WIHND PUHT LOOHK BOU WAWRM"
+  expect said("ˈwɪnd ˈpʌt ˈluːk ˈbaʊ ˈbaʊl ˈwɔːrm") == "WIHND PUHT LOOHK BOU BOUL WAWRM"
 }
