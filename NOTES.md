@@ -14,3 +14,13 @@
 5. A symbol that isn't in my table is reported, and never skipped.
 6. The stressed syllable is in capitals, and no other is.
 7. The key explains every spelling that's used, and no others.
+
+## Other rules
+- A dot, or a stress mark before a consonant, is where a syllable begins, unless rule 3 moves that later. A stress mark right before a vowel marks no break.
+- A stressed short vowel stays open if a vowel, a syllabic consonant or the word's end follows it. It never takes a consonant from the next word.
+- A word with two primary stresses has two syllables in capitals.
+- The longest symbol is read first, unless a shorter one leaves fewer letters unknown. A dot keeps two symbols apart, in a cluster too.
+- A letter with a diacritic or a tie bar is unknown unless the table lists it in that form. So are a length mark, a hyphen and parentheses. How an accent is encoded doesn't matter.
+- Misleading sequences are looked for within each syllable, before it's put in capitals. A hyphen breaks one up.
+- If every way to spell a syllable misleads, one with the fewest occurrences is used. Among equals, earlier sounds keep their earlier spellings. A word is never divided differently to avoid a sequence.
+- A respelling's key is in order of first use. Two sounds with the same spelling get a line each.
