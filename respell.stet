@@ -83,7 +83,6 @@ fn Respeller.spell_word(self, word: [Phone]) -> List<Syllable> {
   var spelled = List<Syllable>()
   for at, span in spans {
     invariant @spells_each(sounds_of(spelled), word[..if at == 0 { 0 } else { spans[at - 1].end }])
-    invariant every syllable in spelled { has_one_nucleus(syllable) }
 
     spelled.push(@spell_syllable(word, span))
   }

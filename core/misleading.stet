@@ -57,7 +57,6 @@ pub fn Avoider.choose(self, offers: [List<Text>]) -> List<Text> {
     else panic("each sound has a spelling, so a draft is left")
   var chosen: List<Text> = List.filled(offers.size, "")
   for at in reverse 0..offers.size {
-    invariant chosen.size == offers.size
     invariant every done in at..offers.size { offers[done].has(chosen[done]) }
 
     draft = drafts[at + 1][best]

@@ -39,13 +39,7 @@ fn boundary(word: [Phone], previous: Size, next: Size, onsets: Onsets) -> Size {
     start += offset
   }
 
-  spec earliest = start
-  while start < next and not onsets.allows(word[start..next]) {
-    invariant earliest <= start <= next
-    invariant every at in earliest..start { not is_allowed(word[at..next], onsets) }
-
-    start += 1
-  }
+  while start < next and not onsets.allows(word[start..next]) { start += 1 }
 
   start
 }
@@ -66,7 +60,6 @@ pub fn divide(word: [Phone], onsets: Onsets) -> List<Span> {
     invariant spans.is_empty() or covers(spans, word.size)
     invariant every i in 0..spans.size - 1 { has_one_nucleus(word, spans[i]) }
     invariant if spans.last() is some(last) { has_one_nucleus(word, Span { ..last, end: at }) }
-    invariant has_right_boundaries(word, spans, onsets)
 
     if not phone.kind.is_nucleus() { continue }
 

@@ -50,8 +50,6 @@ pub fn Symbols.scan(self, keys: [Text]) -> List<Token> {
   ends = @best_ends(keys)
   var tokens = List<Token>(), start: Size = 0
   while start < keys.size {
-    invariant start <= keys.size and covers(tokens, start)
-    invariant every token in tokens { @has_read(keys, token) }
     decreases keys.size - start
 
     end = ends[start]

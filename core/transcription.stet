@@ -61,7 +61,6 @@ fn words_of(tokens: [Token], written: [Text]) -> List<List<Phone>> {
 
   var words = List<List<Phone>>(), start: Size = 0
   while start < tokens.size {
-    invariant start <= tokens.size
     invariant words.flat_map(word => sounds_of(word)) == sounds_in(tokens[..start])
     decreases tokens.size - start
 
