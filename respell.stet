@@ -62,6 +62,17 @@ pub fn Respeller.respell(self, text: Str) -> Respelling fails TranscriptionError
 
 // Returns one key for a whole directory or glossary, sorted by spelling.
 pub fn combined_key(respellings: [Respelling]) -> List<SpelledSound> {
+  // It has every line of every key once, and nothing else.
+  claim every respelling in respellings {
+    every entry in respelling.key { result.has(entry) }
+  }
+
+  claim every entry in result { respellings.any(respelling => respelling.key.has(entry)) }
+  claim result.all_distinct(entry => entry)
+
+  // Sounds that share a spelling are in order of their symbols.
+  claim every at in 1..result.size { is_in_key_order(result[at - 1], result[at]) }
+
   var entries = Set<SpelledSound>()
   for respelling in respellings { entries.extend(respelling.key) }
   entries.keys().sorted_by(entry => (entry.letters[..], entry.symbol[..]))
@@ -69,8 +80,7 @@ pub fn combined_key(respellings: [Respelling]) -> List<SpelledSound> {
 
 // Lists each spelling of each sound once, in order of first use.
 fn key_for(sounds: [SpelledSound]) -> List<SpelledSound> {
-  claim every sound in sounds { result.has(sound) }
-  claim every entry in result { sounds.has(entry) }
+  claim is_key_for(result, sounds)
 
   Set.of(sounds).keys()
 }
@@ -142,4 +152,18 @@ spec fn sounds_of(word: [Syllable]) -> [SpelledSound] { word.flat_map(syllable =
 
 spec fn has_one_nucleus(syllable: Syllable) -> Bool {
   syllable.sounds.count(sound => sound.kind != :consonant) == 1
+}
+
+// The key has each of these sounds once, in order of first use, and nothing else.
+spec fn is_key_for(key: [SpelledSound], sounds: [SpelledSound]) -> Bool {
+  (every sound in sounds { key.has(sound) })
+    and (every entry in key { sounds.has(entry) })
+    and every at in 1..key.size {
+      (sounds.find(key[at - 1]) else 0) < (sounds.find(key[at]) else 0)
+    }
+}
+
+spec fn is_in_key_order(first: SpelledSound, second: SpelledSound) -> Bool {
+  first.letters < second.letters
+    or (first.letters == second.letters and first.symbol <= second.symbol)
 }

@@ -9,11 +9,14 @@ const small_scheme = """
   vowel y | ü | ü in über
   short_vowel ɛ | e | e in bed
   short_vowel ɪ | i:closed ih | i in sit
+  short_vowel ʌ | uh | u in cup
   syllabic_consonant n̩ | uhn | on in button
   misleading ge:start th
   """
 
 fn respelled(text: Str) -> Respelling { Respeller(Scheme.parse(small_scheme)).respell(text) }
+
+fn lines_of(key: [SpelledSound]) -> List<Text> { key.map(entry => "{entry}") }
 
 test "syllables are hyphenated, with the stressed one in capitals" {
   expect respelled(each("/fəˈnɛtɪk/", "fənˈɛtɪk", "[fə.ˈnɛ.tɪk]")).text == "fuh-NET-ik"
@@ -49,8 +52,26 @@ test "the key has each spelling that's used, once, in order of first use" {
     == ["k: k in key", "ih: i in sit", "n: n in no", "e: e in bed", "t: t in tie", "i: i in sit"]
 }
 
+test "the key covers every word" {
+  expect lines_of(respelled("nɛt tɛn hə").key)
+    == ["n: n in no", "e: e in bed", "t: t in tie", "h: h in high", "uh: a in about"]
+}
+
+test "two sounds with the same spelling get a line each" {
+  expect lines_of(respelled("ˈʌnə").key) == ["uh: u in cup", "n: n in no", "uh: a in about"]
+}
+
+test "a sound has one line, whichever of its symbols was written" {
+  expect respelled("gə ɡə").key.map(entry => entry.symbol) == ["ɡ", "ə"]
+}
+
 test "a combined key covers several respellings, sorted by spelling" {
   key = combined_key([respelled("ˈgɛt"), respelled("ˈɛɡ")])
   expect key.map(entry => entry.letters) == ["e", "g", "gh", "t"]
   expect combined_key([]).is_empty()
+}
+
+test "a combined key has both sounds that share a spelling, in order of their symbols" {
+  glossary = each("ʌ ə", "ə ʌ", "ʌə ʌ ə").words().map(word => respelled(word))
+  expect lines_of(combined_key(glossary)) == ["uh: a in about", "uh: u in cup"]
 }
