@@ -81,6 +81,7 @@ fn checked_letters(letters: Str) -> Text {
     and letters.char_list()
       .all(char => unicode.is_letter(char) or is_diacritic(char) or char is '\'' | '’')
     and unicode.lower(letters) == letters
+    and not letters.char_list().any(unicode.is_upper)  // Some capitals have no lower case.
   if not is_valid { fail SchemeError.invalid_letters(letters) }
   unicode.nfc(letters)
 }

@@ -25,6 +25,19 @@ test "a symbol has one meaning" {
   expect inventory_with("syllable_break t") fails :duplicate_symbol("t")
 }
 
+test "every mark that a scheme lists has its meaning" {
+  symbols = inventory_with("primary_stress ! !!\nsecondary_stress % ,\nsyllable_break - _").symbols
+  (marks, meaning) = each(
+    ("ˈ ! !!", Meaning.stress(:primary)),
+    ("ˌ % ,", Meaning.stress(:secondary)),
+    (". - _", Meaning.syllable_break),
+  )
+
+  for mark in marks.words() {
+    expect symbols.scan(glyph_keys(glyphs(mark))).map(token => token.meaning) == [meaning]
+  }
+}
+
 test "a sound has a symbol that can be matched" {
   expect inventory_with("vowel | o | cot") fails :no_symbol("cot")
   scheme = Scheme { sounds: [], syllable_break: [each("", "a b", "\u{303}")] }
@@ -32,7 +45,7 @@ test "a sound has a symbol that can be matched" {
 }
 
 test "letters can't be mistaken for stress or a break" {
-  letters = each("KH", "k-h", "kh,", ":anywhere", "\u{303}")
+  letters = each("KH", "kH", "k-h", "kh,", ":anywhere", "\u{303}", "ℂ")
   expect inventory_with("consonant x | {letters} | loch") fails :invalid_letters(_)
   expect inventory_with("misleading {letters}") fails :invalid_letters(_)
 }
@@ -55,4 +68,23 @@ test "a sound has spellings for just the positions that it can be in" {
 
 test "a sound has an example for the key" {
   expect inventory_with("vowel o | oh |") fails :no_example("o")
+}
+
+fn complaint_about(lines: Str) -> Text {
+  _ = inventory_with(lines) catch error { return "{error}" }
+  "accepted"
+}
+
+test complaint_about {
+  "vowel | o | cot"                     => "the sound with the example “cot” has no symbol"
+  "vowel o | oh |"                      => "“o” has no example for the key"
+  "syllable_break \u{303}"              => "“\u{303}” is empty, has a space or begins with a diacritic"
+  "vowel a | a | cat"                   => "“a” has two meanings"
+  "vowel o | OH | go"                   => "“OH” isn't made of lower-case letters and apostrophes"
+  "vowel ə | ’ | about"                 => "“’” has no capitals to show that it's stressed"
+  "vowel o | o:coda oh | go"            => "“o” is never in position coda"
+  "consonant k | k:onset | key"         => "“k” has no spelling for some positions"
+  "consonant k | k:onset ck:coda | key" => "accepted"
+  "clusters ta"                         => "“ta” isn't consonants that may begin a syllable"
+  "coda_only a"                         => "“a” isn't one of the table's consonants"
 }

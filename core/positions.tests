@@ -32,5 +32,16 @@ test "spellings for some positions may add up to all of them" {
   closed = Spelling { letters: "i", position: :closed }
   expect is_complete([closed, Spelling { letters: "ih", position: :open }], :short_vowel)
   expect not is_complete([closed, Spelling { letters: "ih", position: :alone }], :short_vowel)
+  expect is_complete([closed, Spelling { letters: "ih", position: :syllable_end }], :short_vowel)
   expect not is_complete([], each(Kind.all))
+}
+
+test "a spelling may name just the positions that its sound can be in" {
+  kind = each(Kind.all)
+  refused = Position.all.filter(position => not position.admits(kind))
+  if kind == :consonant {
+    expect refused == [:open, :closed, :alone]
+  } else {
+    expect refused == [:onset, :coda, :after_short_vowel]
+  }
 }

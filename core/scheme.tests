@@ -5,11 +5,11 @@ test "each kind of line is read" {
     short_vowel ɪ I | i:closed ih | i in sit
     clusters pl
     clusters str sp
-    coda_only ŋ
+    coda_only ŋ ʒ
     misleading ge bow:whole
-    primary_stress '
-    secondary_stress ,
-    syllable_break -
+    primary_stress ' !
+    secondary_stress , %
+    syllable_break - _
     """
 
   expect Scheme.parse(text) == Scheme {
@@ -22,11 +22,11 @@ test "each kind of line is read" {
       },
     ],
     clusters: ["pl", "str", "sp"],
-    coda_only: ["ŋ"],
+    coda_only: ["ŋ", "ʒ"],
     misleading: [Misleading { letters: "ge" }, Misleading { letters: "bow", anchor: :whole }],
-    primary_stress: ["ˈ", "'"],
-    secondary_stress: ["ˌ", ","],
-    syllable_break: [".", "-"],
+    primary_stress: ["ˈ", "'", "!"],
+    secondary_stress: ["ˌ", ",", "%"],
+    syllable_break: [".", "-", "_"],
   }
 }
 
@@ -49,4 +49,15 @@ test "a mistake is reported with its line" {
     line_number: 1,
     problem: :unknown_position("last"),
   }
+}
+
+fn complaint_about(text: Str) -> Text {
+  _ = Scheme.parse(text) catch error { return "{error}" }
+  "accepted"
+}
+
+test complaint_about {
+  "#\nvowl a | ah | spa"   => "line 2: a line can't begin with “vowl”"
+  "misleading ge:last"     => "line 1: “last” isn't a position that this line can have"
+  "vowel a | ah | spa | x" => "line 1: a sound is written as KIND SYMBOLS | SPELLINGS | EXAMPLE"
 }

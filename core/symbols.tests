@@ -21,6 +21,12 @@ test "a letter with a diacritic or a tie isn't the plain letter" {
   expect scanned("n t s", "nn̩t͡sts") == "n|n̩?|t͡s?|t|s"
 }
 
+test "a tie bar above or below joins two letters, and no more" {
+  tied = "t{each("\u{361}", "\u{35c}")}s"
+  expect scanned("t s", "{tied}t") == "{tied}?|t"
+  expect scanned("t s {tied}", "s{tied}ts") == "s|{tied}|t|s"
+}
+
 test "an accent may be encoded either way" {
   written = each("\u{e3}", "a\u{303}")
   expect scanned(each("\u{e3}", "a\u{303}"), written) == written

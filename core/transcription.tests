@@ -59,3 +59,15 @@ test "a stress mark is never dropped" {
 test "a transcription with no sounds is refused" {
   expect words(each("", " ", "//", "[ ]")) fails :empty
 }
+
+fn complaint_about(transcription: Str) -> Text {
+  _ = words(transcription) catch error { return "{error}" }
+  "accepted"
+}
+
+test complaint_about {
+  "/ta ta.t/" => "a syllable of “ta.t” has no vowel or syllabic consonant"
+  "[taˌ]"     => "a stress mark in “taˌ” has no syllable of its own"
+  ""          => "the transcription is empty"
+  "tt taˈ x"  => "not in the table: “x” (U+0078)"
+}
