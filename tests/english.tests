@@ -1,4 +1,4 @@
-import respell { Respeller }
+import respell { Kind, Misleading, Respeller }
 
 fn said(transcription: Str) -> Text { Respeller(respell.english()).respell(transcription).text }
 
@@ -29,4 +29,189 @@ test "a dot keeps two symbols from being read as one" { expect said("ˈnʌt.ʃɛ
 test "spellings that would be said wrongly are avoided" {
   expect said("ˈɡɪv ˈɡaɪ ˈɡiːs") == "GHIV GHY GHEESS"
   expect said("ˈwɪnd ˈpʌt ˈluːk ˈbaʊ ˈbaʊl ˈwɔːrm") == "WIHND PUHT LOOHK BOU BOUL WAWRM"
+}
+
+// The tests below go through the whole scheme, so that no line of it can change unseen.
+
+// A sound's symbols, a word with a gap for any of them, that word's respelling, and the sound's
+// line in its key.
+type Sample = (Text, Text, Text, Text)
+
+const consonants: List<Sample> = [
+  ("b", "ˈ_ɛd", "BED", "b: b in bed"),
+  ("tʃ t͡ʃ ʧ", "ˈ_ɜː_", "CHURCH", "ch: ch in church"),
+  ("d", "ˈ_ɒɡ", "DOG", "d: d in dog"),
+  ("ð", "ˈ_ɪs", "DHISS", "dh: th in this"),
+  ("f", "ˈ_æn", "FAN", "f: f in fan"),
+  ("ɡ g", "ˈ_oʊ", "GOH", "g: g in go"),
+  ("h", "ˈ_æt", "HAT", "h: h in hat"),
+  ("dʒ d͡ʒ ʤ", "ˈ_æm", "JAM", "j: j in jam"),
+  ("k", "ˈ_iː", "KEE", "k: k in key"),
+  ("x", "ˈlɒ_", "LOKH", "kh: ch in Scottish loch"),
+  ("l ɫ", "ˈ_ɛɡ", "LEG", "l: l in leg"),
+  ("m", "ˈ_æp", "MAP", "m: m in map"),
+  ("n", "ˈ_ɛt", "NET", "n: n in net"),
+  ("ŋ", "ˈsɪ_", "SING", "ng: ng in sing"),
+  ("p", "ˈ_ɛn", "PEN", "p: p in pen"),
+  ("r ɹ", "ˈ_ɛd", "RED", "r: r in red"),
+  ("s", "ˈ_ʌn", "SUN", "s: s in sun"),
+  ("ʃ", "ˈ_ɪp", "SHIP", "sh: sh in ship"),
+  ("t", "ˈ_ɒp", "TOP", "t: t in top"),
+  ("θ", "ˈ_ɪn", "THIN", "th: th in thin"),
+  ("v", "ˈ_æn", "VAN", "v: v in van"),
+  ("w", "ˈ_ɛt", "WET", "w: w in wet"),
+  ("ʍ", "ˈ_ɪtʃ", "WHITCH", "wh: wh in which"),
+  ("j", "ˈ_ɛs", "YESS", "y: y in yes"),
+  ("z", "ˈ_uː", "ZOO", "z: z in zoo"),
+  ("ʒ", "ˈmɛ_ər", "MEZH-er", "zh: s in measure"),
+]
+
+// Each of these keeps the consonant after it.
+const short_vowels: List<Sample> = [
+  ("æ a", "ˈk_ti", "KAT-ee", "a: a in cat"),
+  ("ɛ e", "ˈb_dɪŋ", "BED-ing", "e: e in bed"),
+  ("ɪ", "ˈs_tər", "SIT-er", "i: i in sit"),
+  ("ɒ", "ˈh_tər", "HOT-er", "o: o in hot"),
+  ("ʌ", "ˈk_pə", "KUP-uh", "u: u in cup"),
+  ("ʊ", "ˈf_tɪŋ", "FUUT-ing", "uu: oo in foot"),
+]
+
+const vowels: List<Sample> = [
+  ("ə", "_ˈbaʊt", "uh-BOWT", "uh: a in about"),
+  ("ɑː ɑ", "ˈf_ðər", "FAH-dher", "ah: a in father"),
+  ("ɔː ɔ", "ˈl_fəl", "LAW-fuhl", "aw: aw in law"),
+  ("iː i", "ˈs_lɪŋ", "SEE-ling", "ee: ee in see"),
+  ("uː u", "ˈm_ni", "MOO-nee", "oo: oo in moon"),
+  ("eɪ", "ˈd_li", "DAY-lee", "ay: ay in day"),
+  ("aɪ", "ˈt_mz", "TIGHMZ", "igh: i in time"),
+  ("ɔɪ", "ˈb_lər", "BOY-ler", "oy: oy in boy"),
+  ("oʊ əʊ", "ˈɡ_li", "GOH-lee", "oh: o in go"),
+  ("aʊ", "ˈk_bɔɪ", "KOW-boy", "ow: ow in cow"),
+  ("ər əɹ ɚ", "ˈlɛt_", "LET-er", "er: er in letter"),
+  ("ɜː ɜːr ɜːɹ ɜr ɜɹ ɝ ɝː", "ˈf_ðər", "FUR-dher", "ur: ur in fur"),
+  ("ɑːr ɑːɹ ɑr ɑɹ", "ˈf_mər", "FAR-mer", "ar: ar in far"),
+  ("ɔːr ɔːɹ ɔr ɔɹ", "ˈf_ti", "FOR-tee", "or: or in fork"),
+  ("ɛː ɛə eə ɛər ɛəɹ eər eəɹ", "ˈh_pɪn", "HAIR-pin", "air: air in hair"),
+  ("ɪər ɪəɹ", "ˈd_li", "DEER-lee", "eer: eer in deer"),
+  ("ʊər ʊəɹ", "ˈp_li", "POOR-lee", "oor: our in tour"),
+]
+
+const syllabic_consonants: List<Sample> = [
+  ("l̩ ɫ̩", "ˈbɒt_", "BOT-uhl", "uhl: le in bottle"),
+  ("m̩", "ˈrɪð_", "RIDH-uhm", "uhm: m in rhythm"),
+  ("n̩", "ˈbʌt_", "BUT-uhn", "uhn: on in button"),
+]
+
+fn samples_of(kind: Kind) -> List<Sample> {
+  match kind {
+    :consonant => consonants
+    :short_vowel => short_vowels
+    :vowel => vowels
+    :syllabic_consonant => syllabic_consonants
+  }
+}
+
+test "each sound is spelled and explained, by each of its symbols" {
+  scheme = respell.english()
+  respeller = Respeller(scheme)
+  kind = each(Kind.all)
+  for (symbols, word, expected, key_line) in samples_of(kind) {
+    for symbol in symbols.words() {
+      respelling = respeller.respell(word.replace("_", symbol))
+      expect respelling.text == expected
+      expect respelling.key.any(entry => "{entry}" == key_line and entry.kind == kind)
+    }
+  }
+
+  // No sound or symbol is without a sample.
+  listed = scheme.sounds.filter(sound => sound.kind == kind).map(sound => sound.symbols.join(" "))
+  expect listed == samples_of(kind).map(sample => sample.0)
+}
+
+test "the spellings that are kept for one position" {
+  expect said("ˈmɛri ˈmætʃ ˈriːtʃ") == "MERR-ee MATCH REECH"
+  expect said("ˈmɛ bɪˈɡɪn ˈdʌ") == "MEH bih-GHIN DUH"
+  expect said("ˈaɪ ˈaɪs ˈmaɪ") == "EYE EYESS MY"
+
+  // Each of these could avoid a sequence, but isn't for that side of the vowel.
+  var scheme = respell.english()
+  scheme.misleading = [Misleading { letters: "sa" }, Misleading { letters: "g", anchor: :end }]
+  expect Respeller(scheme).respell("ˈsæɡ").text == "SAG"
+}
+
+test "just these clusters begin a syllable" {
+  respeller = Respeller(respell.english())
+  clusters = """
+    pl bl kl ɡl fl sl pr br tr dr kr ɡr fr θr ʃr tw dw kw ɡw sw θw pj bj tj dj kj ɡj mj nj fj vj hj
+    sp st sk sm sn sf spl spr str skr skw spj stj skj
+    """.words()
+    .map(cluster => "{cluster}")
+  for cluster in clusters {
+    expect respeller.respell("ə{cluster}ə").text.starts_with("uh-")
+  }
+
+  expect respell.english().clusters.sorted() == clusters.sorted()
+}
+
+test "any one consonant begins a syllable, apart from ŋ" {
+  respeller = Respeller(respell.english())
+  for (symbols, _, _, _) in consonants {
+    word = respeller.respell("iː{symbols.cut(' ').0}iː")
+    expect word.text.starts_with("ee-") == (symbols != "ŋ")
+  }
+}
+
+// Each misleading sequence, a word that would have it, and how that word is respelled instead.
+const traps: List<(Text, Text, Text)> = [
+  ("ge", "ˈɡɛt", "GHET"),
+  ("gi", "ˈɡɪv", "GHIV"),
+  ("gy", "ˈɡaɪ", "GHY"),
+  ("as:end", "ˈɡæs", "GASS"),
+  ("es:end", "ˈjɛs", "YESS"),
+  ("is:end", "ˈðɪs", "DHISS"),
+  ("os:end", "ˈbɒs", "BOSS"),
+  ("us:end", "ˈfʌs", "FUSS"),
+  ("ys:end", "ˈfeɪs", "FAYSS"),
+  ("ws:end", "ˈhaʊs", "HOWSS"),
+  ("hs:end", "ˈdoʊs", "DOHSS"),
+  ("ls:end", "ˈɛls", "ELSS"),
+  ("ms:end", "ˈɡlɪms", "GLIMSS"),
+  ("ns:end", "ˈfɛns", "FENSS"),
+  ("rs:end", "ˈhɔːrs", "HORSS"),
+  ("ind:end", "ˈwɪnd", "WIHND"),
+  ("ild:end", "ˈbɪld", "BIHLD"),
+  ("pint:whole", "ˈpɪnt", "PIHNT"),
+  ("yy", "ˈjaɪ", "YIGH"),
+  ("put:whole", "ˈpʌt", "PUHT"),
+  ("pul:whole", "ˈpʌlsɪŋ", "PUHL-sing"),
+  ("bul:whole", "ˈbʌlki", "BUHL-kee"),
+  ("ful:whole", "ˈfʌlmər", "FUHL-mer"),
+  ("push:whole", "ˈpʌʃ", "PUHSH"),
+  ("bush:whole", "ˈbʌʃ", "BUHSH"),
+  ("puss:whole", "ˈpʌs", "PUHSS"),
+  ("ook:end", "ˈspuːk", "SPOOHK"),
+  ("foot:whole", "ˈfuːt", "FOOHT"),
+  ("soot:whole", "ˈsuːt", "SOOHT"),
+  ("good:whole", "ˈɡuːd", "GOOHD"),
+  ("hood:whole", "ˈhuːd", "HOOHD"),
+  ("wood:whole", "ˈwuːd", "WOOHD"),
+  ("bow:whole", "ˈbaʊ", "BOU"),
+  ("bowl:whole", "ˈbaʊl", "BOUL"),
+  ("low:end", "ˈplaʊ", "PLOU"),
+  ("mow:whole", "ˈmaʊ", "MOU"),
+  ("row:end", "ˈbraʊ", "BROU"),
+  ("show:whole", "ˈʃaʊər", "SHOU-er"),
+  ("tow:end", "ˈtaʊər", "TOU-er"),
+  ("own:whole", "ˈaʊnsɪz", "OUN-siz"),
+  ("war", "ˈkwɑːrk", "KWAHRK"),
+  ("wor", "ˈswɔːrm", "SWAWRM"),
+]
+
+test "each misleading sequence is avoided" {
+  respeller = Respeller(respell.english())
+  for (_, word, expected) in traps { expect respeller.respell(word).text == expected }
+
+  // No sequence is without a word.
+  listed = respell.Scheme.parse("misleading {traps.map(trap => trap.0).join(" ")}")
+  expect respell.english().misleading == listed.misleading
 }
