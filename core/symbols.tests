@@ -45,3 +45,25 @@ test "the glyphs of a text make up all of it" (before: Text, after: Text, is_tie
   text = before + (if is_tied { "\u{361}" } else { "" }) + after
   expect glyphs(text).join("") == text
 }
+
+type Symbol = a | b | aa | ab | ba | bb | aba | abb | baab
+type Letter = a | b
+type Letters = List<Letter> where it.size <= 8
+
+// Lists every way to read a text, with longer symbols first and an unknown letter last.
+fn readings(known: [Text], text: Str) -> List<List<Text>> {
+  max_depth 9
+
+  if text.is_empty() { return [[]] }
+  firsts = known.filter(symbol => text.starts_with(symbol)).sorted_by(symbol => -symbol.size)
+  (firsts + ["{text[..1]}?"]).flat_map(first => {
+    readings(known, text[first.trim_suffix("?").size..]).map(rest => [first] + rest)
+  })
+}
+
+test "the reading is the first with the fewest unknown" (symbols: Set<Symbol>, letters: Letters) {
+  known = symbols.map(symbol => "{symbol.name}")
+  text = letters.map(letter => letter.name).join("")
+  best = readings(known, text).map(one => one.join("|")).min_by(one => one.count("?"))
+  expect best == scanned(known.join(" "), text)
+}

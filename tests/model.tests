@@ -1,39 +1,71 @@
-// Compares the whole package with a slow, plain model, on generated schemes and words.
+// Compares the whole package with a slow, plain model, on generated schemes and transcriptions. The
+// model starts from the text, and shares no code with the package.
 
-import respell { Kind, Misleading, Position, Respeller, Scheme, Sound, Spelling, Stress }
+import respell { Anchor, Kind, Misleading, Position, Respeller, Scheme, Sound, Spelling, Stress }
+import respell { SpelledSound, Syllable, TranscriptionError }
 
-type Consonant = s | t | q
-type Nucleus = a | o | n
+// Some symbols overlap: "ts" is one sound, and "aoh" can only be "a" and "oh".
+type Consonant = s | t | q | ts | c
+type Nucleus = a | o | n | ao | oh
 type Consonants = List<Consonant> where it.size <= 3
 type Letters = x | y | xy | yx
 
-// A nucleus and the consonants before it. Its stress is marked on the nucleus, which leaves the
-// dividing to the package.
-type Beat { before: Consonants, nucleus: Nucleus, stress: Stress }
-type Word { beats: List<Beat>, ending: Consonants } where 1 <= beats.size <= 4
+// Each sound's symbols, so "c" is another way to write "ts".
+const sounds: List<List<Text>> = [
+  ["s"],
+  ["t"],
+  ["q"],
+  ["ts", "c"],
+  ["a"],
+  ["o"],
+  ["n"],
+  ["ao"],
+  ["oh"],
+]
+
+table kind_of(symbol: Str) -> Kind? {
+  "s" or "t" or "q" or "ts" or "c" => :consonant
+  "a"                              => :short_vowel
+  "o" or "ao" or "oh"              => :vowel
+  "n"                              => :syllabic_consonant
+  else                             => none
+}
+
+table stress_of(symbol: Str) -> Stress {
+  "ˈ" or "!" => :primary
+  "ˌ" or "%" => :secondary
+  else       => :unstressed
+}
+
+fn is_dot(symbol: Str) -> Bool { symbol is "." | "-" }
+
+fn is_nucleus(symbol: Str) -> Bool { kind_of(symbol) is some(kind) and kind != :consonant }
 
 // Each sound has those of the spellings that suit its kind, and then its own symbol.
 type Rules {
   clusters: List<Consonants>,
   spellings: List<(Letters, Position)>,
-  avoided: Set<Letters>,
+  avoided: Set<(Letters, Anchor)>,
 } where spellings.size <= 3
 
-type Parts { onset: Text, nucleus: Text, coda: Text, stress: Stress }
+// The dots keep "t" and "s" apart.
+fn cluster_of(symbols: [Text]) -> Text { symbols.map(symbol => sound_of(symbol)).join(".") }
 
-table kind_of(symbol: Str) -> Kind {
-  "a"  => :short_vowel
-  "o"  => :vowel
-  "n"  => :syllabic_consonant
-  else => :consonant
+fn sound_of(symbol: Str) -> Text {
+  if symbol == "c" { "ts" } else { symbol }
 }
 
-fn written(consonants: [Consonant]) -> Text { consonants.map(one => one.name).join("") }
-
 fn scheme_of(rules: Rules) -> Scheme {
-  var scheme = Scheme { sounds: [], coda_only: ["q"] }
-  for symbol in ["s", "t", "q", "a", "o", "n"] {
-    kind = kind_of(symbol)
+  var scheme = Scheme {
+    sounds: [],
+    coda_only: ["q"],
+    primary_stress: ["ˈ", "!"],
+    secondary_stress: ["ˌ", "%"],
+    syllable_break: [".", "-"],
+  }
+
+  for symbols in sounds {
+    kind = kind_of(symbols[0]) else panic("unlisted")
     var spellings =
       rules.spellings.map(((letters, position)) => Spelling { letters: letters.name, position })
     if kind == :consonant {
@@ -42,47 +74,81 @@ fn scheme_of(rules: Rules) -> Scheme {
       spellings.retain(one => one.position is not :onset | :coda | :after_short_vowel)
     }
 
-    spellings.push(Spelling { letters: symbol })
-    scheme.sounds.push(Sound { kind, symbols: [symbol], spellings, example: "{symbol}!" })
+    spellings.push(Spelling { letters: symbols[0] })
+    scheme.sounds.push(Sound { kind, symbols, spellings, example: "{symbols[0]}!" })
   }
 
   clusters = rules.clusters.filter(cluster => cluster.first() is some(first) and first != :q)
-  scheme.clusters = clusters.map(cluster => written(cluster))
-  scheme.misleading = rules.avoided.map(letters => Misleading { letters: letters.name })
+  scheme.clusters = clusters.map(cluster => cluster_of(cluster.map(one => "{one.name}")))
+  scheme.misleading =
+    rules.avoided.map(((letters, anchor)) => Misleading { letters: letters.name, anchor })
   scheme
 }
 
-fn transcribed(word: Word) -> Text {
-  var text = ""
-  for beat in word.beats {
-    mark = match beat.stress {
-      :primary => "ˈ"
-      :secondary => "ˌ"
-      :unstressed => ""
-    }
-
-    text.add("{written(beat.before)}{mark}{beat.nucleus.name}")
+// Splits a word into symbols. It tries the longest first, and backs up if the rest can't be read.
+fn symbols_in(word: [Char]) -> List<Text>? {
+  if word.is_empty() { return [] }
+  for size in reverse 1..=min(2, word.size) {
+    symbol = word[..size].map(char => "{char}").join("")
+    is_known = kind_of(symbol) is not none or stress_of(symbol) != :unstressed or is_dot(symbol)
+    if is_known and symbols_in(word[size..]) is some(rest) { return [symbol] + rest }
   }
 
-  text + written(word.ending)
+  none
 }
 
-fn divided(word: Word, scheme: Scheme) -> List<Parts> {
-  var parts = List<Parts>()
-  for beat in word.beats {
-    var onset = written(beat.before)
-    while not parts.is_empty() and not onset.is_empty() {
-      edit last = parts[parts.size - 1]
-      is_owed = last.nucleus == "a" and last.stress != :unstressed and last.coda.is_empty()
-      if not is_owed and (onset is "s" | "t" or scheme.clusters.has(onset)) { break }
-      last.coda.add(onset[..1])
-      onset = onset[1..]
+fn check_marks(word: Str, symbols: [Text]) {
+  var has_sound = false, has_nucleus = false
+  for symbol in symbols + ["."] {
+    if is_dot(symbol) {
+      if has_sound and not has_nucleus { fail TranscriptionError.no_vowel(word) }
+      (has_sound, has_nucleus) = (false, false)
     }
 
-    parts.push(Parts { onset, nucleus: beat.nucleus.name, coda: "", stress: beat.stress })
+    if kind_of(symbol) is not none { has_sound = true }
+    if is_nucleus(symbol) { has_nucleus = true }
   }
 
-  parts[parts.size - 1].coda = written(word.ending)
+  if not symbols.any(symbol => is_nucleus(symbol)) { fail TranscriptionError.no_vowel(word) }
+
+  // After a stress mark, a nucleus has to come before any other stress mark does.
+  for at, symbol in symbols {
+    if stress_of(symbol) == :unstressed { continue }
+    next = symbols[at + 1..].first_where(one => is_nucleus(one) or stress_of(one) != :unstressed)
+    if not (next is some(one) and is_nucleus(one)) { fail TranscriptionError.stray_stress(word) }
+  }
+}
+
+type Parts { onset: List<Text> = [], nucleus: Text = "", coda: List<Text> = [], stress: Stress }
+
+fn divided(symbols: [Text], scheme: Scheme) -> List<Parts> {
+  var parts = List<Parts>(), next = Parts { stress: :unstressed }
+  for at, symbol in symbols {
+    is_stress = stress_of(symbol) != :unstressed
+    if is_stress { next.stress = stress_of(symbol) }
+
+    // Whatever comes before a break stays with the last syllable.
+    is_break = is_dot(symbol) or (is_stress and not is_nucleus(symbols[at + 1]))
+    if is_break and not parts.is_empty() {
+      parts[parts.size - 1].coda.append(replace(edit next.onset, []))
+    }
+
+    if kind_of(symbol) == :consonant { next.onset.push(sound_of(symbol)) }
+    if not is_nucleus(symbol) { continue }
+
+    while not parts.is_empty() and not next.onset.is_empty() {
+      edit last = parts[parts.size - 1]
+      is_owed = last.nucleus == "a" and last.stress != :unstressed and last.coda.is_empty()
+      onset = cluster_of(next.onset)
+      if not is_owed and (onset is "s" | "t" | "ts" or scheme.clusters.has(onset)) { break }
+      last.coda.push(next.onset.remove(0))
+    }
+
+    parts.push(Parts { ..next, nucleus: symbol })
+    next = Parts { stress: :unstressed }
+  }
+
+  parts[parts.size - 1].coda.append(next.onset)
   parts
 }
 
@@ -94,9 +160,9 @@ fn suits(position: Position, parts: [Parts], index: Int, at: Int) -> Bool {
     :onset => past_nucleus < 0
     :coda => past_nucleus > 0
     :after_short_vowel => past_nucleus == 1 and part.nucleus == "a"
-    :open => part.coda == ""
-    :closed => part.coda != ""
-    :alone => part.onset == "" and part.coda == ""
+    :open => part.coda.is_empty()
+    :closed => not part.coda.is_empty()
+    :alone => part.onset.is_empty() and part.coda.is_empty()
     :syllable_start => at == 0
     :syllable_end => past_nucleus == part.coda.size
     :word_start => index == 0 and at == 0
@@ -104,44 +170,149 @@ fn suits(position: Position, parts: [Parts], index: Int, at: Int) -> Bool {
   }
 }
 
-// Tries every way to spell a syllable, and returns each sound's letters and symbol.
-fn spelled(parts: [Parts], index: Int, scheme: Scheme) -> List<(Text, Text)> {
+fn letters_of(way: [SpelledSound]) -> Text { way.map(sound => sound.letters).join("") }
+
+// Tries every way to spell a syllable.
+fn spelled(parts: [Parts], index: Int, scheme: Scheme) -> Syllable {
   part = parts[index]
-  var ways: List<List<(Text, Text)>> = [[]]
-  for at, symbol in "{part.onset}{part.nucleus}{part.coda}".char_list() {
-    sound = scheme.sounds.first_where(one => one.symbols[0] == "{symbol}") else panic("unlisted")
-    suitable = sound.spellings.filter(one => suits(one.position, parts, index, at))
-    ways = ways.flat_map(way => suitable.map(one => way + [(one.letters, "{symbol}")]))
+  var ways: List<List<SpelledSound>> = [[]]
+  for at, symbol in part.onset + [part.nucleus] + part.coda {
+    sound = scheme.sounds.first_where(one => one.symbols[0] == symbol) else panic("unlisted")
+    suitable = Set.of(
+      sound.spellings.filter(one => suits(one.position, parts, index, at)).map(one => one.letters)
+    )
+
+    ways = ways.flat_map(way => suitable.map(letters => {
+      way + [SpelledSound { symbol, kind: sound.kind, letters, example: sound.example }]
+    }))
   }
 
-  ways.min_by(way => faults(way.map(pair => pair.0).join(""), scheme)) else panic("unspelled")
+  best = ways.min_by(way => faults(letters_of(way), scheme).size) else panic("unspelled")
+  Syllable { sounds: best, stress: part.stress, misleading: faults(letters_of(best), scheme) }
 }
 
-fn faults(letters: Str, scheme: Scheme) -> Int {
-  var count = 0
-  for at in 0..letters.size {
-    count += scheme.misleading.count(one => letters[at..].starts_with(one.letters))
+fn faults(letters: Str, scheme: Scheme) -> List<Misleading> {
+  var found = List<Misleading>()
+  for sequence in scheme.misleading {
+    for at in 0..letters.size {
+      rest = letters[at..].strip_prefix(sequence.letters) else continue
+      if sequence.anchor is :start | :whole and at > 0 { continue }
+      if sequence.anchor is :end | :whole and not rest.is_empty() { continue }
+      found.push(sequence)
+    }
   }
 
-  count
+  found
 }
 
-test "the respelling and its key agree with the model" (rules: Rules, word: Word) {
+// Nothing is promised about the order in which a syllable names its misleading sequences.
+fn tidied(syllable: Syllable) -> Syllable {
+  misleading = syllable.misleading.sorted_by(one => (one.letters[..], Int(one.anchor)))
+  Syllable { ..syllable, misleading }
+}
+
+fn modeled(text: Str, scheme: Scheme) -> List<List<Syllable>> {
+  if text.is_blank() { fail TranscriptionError.empty }
+  text.words().map(word => {
+    symbols = symbols_in(word.char_list()) else panic("the tests only write known symbols")
+    check_marks(word, symbols)
+    parts = divided(symbols, scheme)
+    List.filled_by(parts.size, index => tidied(spelled(parts, index, scheme)))
+  })
+}
+
+type Brackets = bare | slashes | square
+
+fn compare(rules: Rules, inside: Str, brackets: Brackets) {
   scheme = scheme_of(rules)
-  respelling = Respeller(scheme).respell(transcribed(word))
-
-  parts = divided(word, scheme)
-  var syllables = List<Text>(), key = List<Text>()
-  for index, part in parts {
-    sounds = spelled(parts, index, scheme)
-    for (letters, symbol) in sounds { key.push_unique("{letters}: {symbol}!") }
-    syllable = sounds.map(pair => pair.0).join("")
-    expect respelling.words[0][index].misleading.size == faults(syllable, scheme)
-    syllables.push(if part.stress == :primary { syllable.upper_ascii() } else { syllable })
+  respeller = Respeller(scheme)
+  text = match brackets {
+    :bare => "{inside}"
+    :slashes => "/{inside}/"
+    :square => " [{inside}] "
   }
 
-  expect respelling.text == syllables.join("-")
-  expect respelling.key.map(entry => "{entry}") == key
+  words = modeled(inside, scheme) catch expected {
+    _ = respeller.respell(text) catch error {
+      expect error == expected
+      return
+    }
+
+    panic("{text} was accepted")
+  }
+
+  respelling = respeller.respell(text)
+  expect respelling.words.map(word => word.map(tidied)) == words
+
+  var written = "", key = List<SpelledSound>()
+  for word in words {
+    for index, syllable in word {
+      if not written.is_empty() {
+        written.add(if index == 0 { " " } else { "-" })
+      }
+
+      letters = letters_of(syllable.sounds)
+      written.add(if syllable.stress == :primary { letters.upper_ascii() } else { letters })
+      for sound in syllable.sounds { key.push_unique(sound) }
+    }
+  }
+
+  expect respelling.text == written
+  expect respelling.key == key
+}
+
+// A nucleus and the consonants before it. A mark's place counts the consonants that come after it.
+type Place = Int where 0 <= it <= 3
+type Beat { before: Consonants, nucleus: Nucleus, stress: (Accent, Place)?, dot: Place? }
+type Word { beats: List<Beat>, ending: Consonants } where 1 <= beats.size <= 4
+type Words = List<Word> where 1 <= it.size <= 3
+
+table Accent      | symbol: Str {
+  primary         | "ˈ"
+  secondary       | "ˌ"
+  other_primary   | "!"
+  other_secondary | "%"
+}
+
+fn transcribed(word: Word) -> Text {
+  var text = ""
+  for index, beat in word.beats {
+    for at, name in beat.before.map(one => one.name) + [beat.nucleus.name] {
+      left = beat.before.size - at
+      if index > 0 and beat.dot is some(place) and min(place, beat.before.size) == left {
+        text.add(".")
+      }
+
+      if beat.stress is some((accent, place)) and min(place, beat.before.size) == left {
+        text.add(accent.symbol)
+      }
+
+      text.add(name)
+    }
+  }
+
+  text + word.ending.map(one => one.name).join("")
+}
+
+test "the respelling and its key agree with the model" (
+  rules: Rules,
+  words: Words,
+  brackets: Brackets,
+) {
+  compare(rules, words.map(transcribed).join(" "), brackets)
+}
+
+const pieces: List<Text> = ["t", "s", "a", "o", "oh", "ˈ", "%", ".", "-", " "]
+
+type Piece = Size where it < pieces.size
+type Pieces = List<Piece> where it.size <= 10
+
+test "any jumble of known symbols is respelled or refused as the model says" (
+  rules: Rules,
+  drawn: Pieces,
+  brackets: Brackets,
+) {
+  compare(rules, drawn.map(piece => pieces[piece]).join(""), brackets)
 }
 
 table Mark  | symbol: Str {
