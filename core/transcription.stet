@@ -1,7 +1,7 @@
 // Reads a phonetic transcription as words of phones.
 
 import ./phones { Phone, Stress }
-import ./symbols { Symbols, Token, glyph_keys, glyphs }
+import ./symbols { Meaning, Symbols, Token, glyph_keys, glyphs }
 
 // The offset counts bytes from the start of the transcription.
 pub data UnknownSymbol { symbol: Text, offset: Size }
@@ -33,15 +33,34 @@ pub TranscriptionError is Shown {
 }
 
 pub fn read_words(transcription: Str, symbols: Symbols) -> List<List<Phone>> {
+  spec tokens = tokens_of(transcription, symbols)
+
+  claim if tokens.any(token => token.meaning is none) { fails :unknown_symbols(_) }
+  claim succeeds == is_well_formed(tokens)
+  claim if succeeds { are_words_in(result, tokens) }
+  claim if succeeds {
+    result.flat_map(word => sounds_of(word)) == sounds_in(tokens)
+  }
+
   written = glyphs(transcription)
   words_of(symbols.scan(without_brackets(glyph_keys(written))), written)
 }
 
+// What the search for symbols finds in a transcription. The claims about a respelling start here.
+pub fn tokens_of(transcription: Str, symbols: Symbols) -> List<Token> {
+  symbols.scan(without_brackets(glyph_keys(glyphs(transcription))))
+}
+
 // Turns the slashes or square brackets around a whole transcription into spaces.
 fn without_brackets(take keys: List<Text>) -> List<Text> {
+  claim result.size == (old keys).size
+  claim every at, key in old keys {
+    result[at] == key or (result[at] == " " and is_outer_bracket(old keys, at))
+  }
+
   first = keys.find_where(key => key != " ") else return keys
   last = keys.find_last_where(key => key != " ") else return keys
-  if first < last and keys[first] + keys[last] is "//" | "[]" {
+  if first < last and (keys[first], keys[last]) is ("/", "/") | ("[", "]") {
     keys[first] = " "
     keys[last] = " "
   }
@@ -50,7 +69,9 @@ fn without_brackets(take keys: List<Text>) -> List<Text> {
 }
 
 fn words_of(tokens: [Token], written: [Text]) -> List<List<Phone>> {
-  claim if tokens.any(token => token.meaning is none) { fails }
+  claim if tokens.any(token => token.meaning is none) { fails :unknown_symbols(_) }
+  claim succeeds == is_well_formed(tokens)
+  claim if succeeds { are_words_in(result, tokens) }
   claim if succeeds {
     result.flat_map(word => sounds_of(word)) == sounds_in(tokens)
   }
@@ -62,6 +83,12 @@ fn words_of(tokens: [Token], written: [Text]) -> List<List<Phone>> {
   var words = List<List<Phone>>(), start: Size = 0
   while start < tokens.size {
     invariant words.flat_map(word => sounds_of(word)) == sounds_in(tokens[..start])
+    invariant words.size <= words_in(tokens).size
+      and words_in(tokens)[words.size..] == words_in(tokens[start..])
+    invariant every at, word in words {
+      is_valid_word(words_in(tokens)[at]) and word == phones_in(words_in(tokens)[at])
+    }
+
     decreases tokens.size - start
 
     rest = tokens[start..]
@@ -92,7 +119,12 @@ fn unknown_symbols(tokens: [Token], written: [Text]) -> List<UnknownSymbol> {
 }
 
 fn word_of(tokens: [Token], written: [Text]) -> List<Phone> {
+  claim succeeds == is_valid_word(tokens)
+  claim if succeeds { result == phones_in(tokens) }
   claim if succeeds { sounds_of(result) == sounds_in(tokens) }
+
+  // No stress mark is lost, and none is made up.
+  claim if succeeds { primaries_of(result) == primaries_in(tokens) }
 
   if lacks_nucleus(tokens) { fail TranscriptionError.no_vowel(excerpt(tokens, written)) }
   if has_stray_stress(tokens) {
@@ -103,6 +135,14 @@ fn word_of(tokens: [Token], written: [Text]) -> List<Phone> {
   var follows_dot = false, follows_stress = false
   for at, token in tokens {
     invariant sounds_of(word) == sounds_in(tokens[..at])
+    invariant word == phones_in(tokens[..at])
+    invariant stress == stress_after(tokens[..at])
+    invariant primaries_of(word) + (if stress == :primary { 1 } else { 0 })
+      == primaries_in(tokens[..at])
+    invariant stress == :unstressed or awaits_nucleus(tokens[at..])
+    invariant follows_dot
+      == marks_after(tokens[..at]).any(mark => mark is :syllable_break | :word_break)
+    invariant follows_stress == marks_after(tokens[..at]).any(mark => mark is :stress(_))
 
     match token.meaning else panic("unknown symbols were refused before this") {
       :syllable_break | :word_break => follows_dot = true
@@ -128,12 +168,17 @@ fn word_of(tokens: [Token], written: [Text]) -> List<Phone> {
 // Whether the word has no nucleus, or has consonants between breaks with no nucleus among them.
 // Joining those to a neighbor would lose a syllable that the writer meant.
 fn lacks_nucleus(tokens: [Token]) -> Bool {
+  claim result == not has_nuclei(tokens)
+
   parts = tokens.split_where(token => token.meaning == :syllable_break)
   not tokens.any(is_nucleus) or parts.any(part => part.any(is_sound) and not part.any(is_nucleus))
 }
 
 fn has_stray_stress(tokens: [Token]) -> Bool {
+  claim result == not has_nucleus_for_each_stress(tokens)
+
   parts = tokens.split_where(token => token.meaning is some(:stress(_)))
+  proof parts_between_stresses(tokens)
   parts[1..].any(part => not part.any(is_nucleus))
 }
 
@@ -149,4 +194,102 @@ spec fn sounds_of(word: [Phone]) -> [Size] { word.map(phone => phone.sound) }
 
 spec fn sounds_in(tokens: [Token]) -> [Size] {
   tokens.flat_map(token => if token.meaning is some(:sound(sound, _)) { [sound] } else { [] })
+}
+
+spec fn primaries_of(word: [Phone]) -> Int { word.count(phone => phone.stress == :primary) }
+
+spec fn primaries_in(tokens: [Token]) -> Int {
+  tokens.count(token => token.meaning == :stress(:primary))
+}
+
+spec fn is_outer_bracket(keys: [Text], at: Int) -> Bool {
+  0 <= at < keys.size
+    and ((keys[at] is "/" | "[" and keys[..at].all(key => key == " "))
+      or (keys[at] is "/" | "]" and keys[at + 1..].all(key => key == " ")))
+}
+
+// The runs of tokens between spaces.
+pub spec fn words_in(tokens: [Token]) -> [[Token]] {
+  decreases tokens.size
+
+  if tokens.size == 0 { return [] }
+  end = tokens.find_where(token => token.meaning == :word_break) else tokens.size
+  if end == 0 { words_in(tokens[1..]) } else { [tokens[..end]] + words_in(tokens[end..]) }
+}
+
+pub spec fn are_words_in(words: [List<Phone>], tokens: [Token]) -> Bool {
+  words.size == words_in(tokens).size
+    and every at, word in words { word == phones_in(words_in(tokens)[at]) }
+}
+
+// A phone for each sound of a word, with what the marks before it say.
+pub spec fn phones_in(tokens: [Token]) -> [Phone] {
+  last = tokens.last() else return []
+  before = tokens[..tokens.size - 1]
+  some(:sound(sound, kind)) = last.meaning else return phones_in(before)
+
+  stress = if kind == :consonant { Stress.unstressed } else { stress_after(before) }
+  follows_break = marks_after(before).any(mark => mark is :syllable_break | :word_break)
+    or (kind == :consonant and marks_after(before).any(mark => mark is :stress(_)))
+  phones_in(before) + [Phone { sound, kind, stress, follows_break }]
+}
+
+// The last stress mark since the last nucleus.
+spec fn stress_after(tokens: [Token]) -> Stress {
+  last = tokens.last() else return :unstressed
+  if last.meaning is some(:stress(level)) { return level }
+  if marks_nucleus(last) { :unstressed } else { stress_after(tokens[..tokens.size - 1]) }
+}
+
+// The marks since the last sound.
+spec fn marks_after(tokens: [Token]) -> [Meaning] {
+  last = tokens.last() else return []
+  meaning = last.meaning else return []
+  if meaning is :sound(_, _) { [] } else { marks_after(tokens[..tokens.size - 1]) + [meaning] }
+}
+
+// Every symbol is known, and there are words, all of them valid.
+pub spec fn is_well_formed(tokens: [Token]) -> Bool {
+  tokens.all(token => token.meaning is not none)
+    and words_in(tokens).size > 0
+    and every word in words_in(tokens) { is_valid_word(word) }
+}
+
+spec fn is_valid_word(tokens: [Token]) -> Bool {
+  has_nuclei(tokens) and has_nucleus_for_each_stress(tokens)
+}
+
+// The word has a nucleus, and so has each part between dots that has any sound.
+spec fn has_nuclei(tokens: [Token]) -> Bool {
+  tokens.any(marks_nucleus)
+    and every part in tokens.split_where(token => token.meaning == :syllable_break) {
+      part.any(marks_nucleus) or not part.any(token => token.meaning is some(:sound(_, _)))
+    }
+}
+
+spec fn has_nucleus_for_each_stress(tokens: [Token]) -> Bool {
+  every at, token in tokens {
+    if token.meaning is some(:stress(_)) { awaits_nucleus(tokens[at + 1..]) }
+  }
+}
+
+// A nucleus comes before any stress mark does.
+spec fn awaits_nucleus(tokens: [Token]) -> Bool {
+  first = tokens.first() else return false
+  marks_nucleus(first) or (first.meaning is not some(:stress(_)) and awaits_nucleus(tokens[1..]))
+}
+
+proof fn parts_between_stresses(tokens: [Token]) {
+  spec parts = tokens.split_where(token => token.meaning is some(:stress(_)))
+
+  claim parts[0].any(marks_nucleus) == awaits_nucleus(tokens)
+  claim parts[1..].all(part => part.any(marks_nucleus)) == has_nucleus_for_each_stress(tokens)
+
+  if tokens.find_where(token => token.meaning is some(:stress(_))) is some(at) {
+    parts_between_stresses(tokens[at + 1..])
+  }
+}
+
+spec fn marks_nucleus(token: Token) -> Bool {
+  token.meaning is some(:sound(_, :vowel | :short_vowel | :syllabic_consonant))
 }
