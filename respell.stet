@@ -2,6 +2,8 @@
 
 pub module
 
+part core/promises, proofs/respell
+
 import unicode
 import ./core/inventory { Inventory }
 import ./core/misleading
@@ -54,7 +56,38 @@ pub fn Respeller.new(rules: Scheme) -> Respeller fails SchemeError {
 
 // Respells one or more words. Slashes or square brackets may go around the whole text.
 pub fn Respeller.respell(self, text: Str) -> Respelling fails TranscriptionError {
-  words = transcription.read_words(text, @inventory.symbols).map(word => @spell_word(word))
+  spec tokens = transcription.tokens_of(text, @inventory.symbols)
+  spec written = transcription.words_in(tokens)
+
+  // An unknown symbol is reported, and a well-formed transcription is never refused.
+  claim if tokens.any(token => token.meaning is none) { fails :unknown_symbols(_) }
+  claim succeeds == transcription.is_well_formed(tokens)
+
+  // Each word is the respelling of the one that was written in its place.
+  claim if succeeds {
+    result.words.size == written.size
+      and every at, word in result.words { @respells(word, transcription.phones_in(written[at])) }
+  }
+
+  // Taken together, the words have every sound that was written, once and in order.
+  claim if succeeds {
+    @are_sounds(result.words.flat_map(word => sounds_of(word)), transcription.sounds_in(tokens))
+  }
+
+  // Whatever marks were written, no syllable is one that a reader would stumble on.
+  claim if succeeds {
+    every word in result.words { @is_well_divided(word) }
+  }
+
+  // The text and the key are those of the words.
+  claim if succeeds { result.text == text_of(result.words) }
+  claim if succeeds {
+    is_key_for(result.key, result.words.flat_map(word => sounds_of(word)))
+  }
+
+  phones = transcription.read_words(text, @inventory.symbols)
+  words = phones.map(word => @spell_word(word))
+  proof words_keep_their_sounds(self, words, phones)
   hyphenated = words.map(word => word.map(syllable => syllable.text()).join("-"))
   sounds = words.flat_map(word => word.flat_map(syllable => syllable.sounds))
   Respelling { text: hyphenated.join(" "), key: key_for(sounds), words }
@@ -86,15 +119,23 @@ fn key_for(sounds: [SpelledSound]) -> List<SpelledSound> {
 }
 
 fn Respeller.spell_word(self, word: [Phone]) -> List<Syllable> {
-  claim @spells_each(sounds_of(result), word)
-  claim every syllable in result { has_one_nucleus(syllable) }
+  claim @respells(result, word)
+  claim @is_well_divided(result)
 
   spans = syllables.divide(word, @inventory.onsets)
   var spelled = List<Syllable>()
   for at, span in spans {
     invariant @spells_each(sounds_of(spelled), word[..if at == 0 { 0 } else { spans[at - 1].end }])
+    invariant spelled.size == at
+    invariant every i in 0..at {
+      @fills(spelled[i], word, spans[i]) and start_of(spelled, i) == spans[i].start
+    }
 
     spelled.push(@spell_syllable(word, span))
+  }
+
+  prove every i in 1..spelled.size { @may_follow(spelled[i], spelled[i - 1]) } by {
+    boundary_does_no_harm(self, word, spelled[i - 1], spans[i - 1], spelled[i], spans[i])
   }
 
   spelled
@@ -102,9 +143,7 @@ fn Respeller.spell_word(self, word: [Phone]) -> List<Syllable> {
 
 fn Respeller.spell_syllable(self, word: [Phone], span: Span) -> Syllable {
   proved require syllables.has_one_nucleus(word, span)
-  claim result.stress == word[span.nucleus].stress
-  claim @spells_each(result.sounds, word[span.start..span.end])
-  claim has_one_nucleus(result)
+  claim @fills(result, word, span)
 
   own = word[span.start..span.end]
   offers = List.filled_by(own.size, at => {
@@ -126,44 +165,19 @@ fn Respeller.spelled_sound(self, phone: Phone, letters: Str) -> SpelledSound {
 
 pub Syllable is Shown {
   fn text(self) -> Text {
-    letters = @sounds.map(sound => sound.letters).join("")
-    if @stress == :primary { unicode.upper(letters) } else { letters }
+    claim result == if @stress == :primary { unicode.upper(@letters()) } else { @letters() }
+
+    if @stress == :primary { unicode.upper(@letters()) } else { @letters() }
   }
+}
+
+fn Syllable.letters(self) -> Text {
+  claim result == @sounds.flat_map(sound => sound.letters.bytes)
+
+  @sounds.map(sound => sound.letters).join("")
 }
 
 // A line of the key, such as "uh: a in about".
 pub SpelledSound is Shown {
   fn text(self) -> Text { "{@letters}: {@example}" }
-}
-
-// Whether this is the phone's sound, with one of the table's spellings for it.
-spec fn Respeller.spells(self, spelled: SpelledSound, phone: Phone) -> Bool {
-  sound = @inventory.sounds.get(phone.sound) else return false
-  sound.symbols.first() == spelled.symbol
-    and spelled.kind == phone.kind
-    and any spelling in sound.spellings { spelling.letters == spelled.letters }
-}
-
-spec fn Respeller.spells_each(self, sounds: [SpelledSound], word: [Phone]) -> Bool {
-  sounds.size == word.size and every at, sound in sounds { @spells(sound, word[at]) }
-}
-
-spec fn sounds_of(word: [Syllable]) -> [SpelledSound] { word.flat_map(syllable => syllable.sounds) }
-
-spec fn has_one_nucleus(syllable: Syllable) -> Bool {
-  syllable.sounds.count(sound => sound.kind != :consonant) == 1
-}
-
-// The key has each of these sounds once, in order of first use, and nothing else.
-spec fn is_key_for(key: [SpelledSound], sounds: [SpelledSound]) -> Bool {
-  (every sound in sounds { key.has(sound) })
-    and (every entry in key { sounds.has(entry) })
-    and every at in 1..key.size {
-      (sounds.find(key[at - 1]) else 0) < (sounds.find(key[at]) else 0)
-    }
-}
-
-spec fn is_in_key_order(first: SpelledSound, second: SpelledSound) -> Bool {
-  first.letters < second.letters
-    or (first.letters == second.letters and first.symbol <= second.symbol)
 }

@@ -96,7 +96,7 @@ spec fn has_right_boundaries(word: [Phone], spans: [Span], onsets: Onsets) -> Bo
 
 // A stressed short vowel keeps a consonant if there is one, and the next syllable has an allowed
 // onset. Any longer onset would take that consonant, cross a marked break or not be allowed.
-spec fn is_right_boundary(
+pub spec fn is_right_boundary(
   word: [Phone],
   previous: Int,
   start: Int,

@@ -190,9 +190,9 @@ fn excerpt(tokens: [Token], written: [Text]) -> Text {
   written[tokens[0].start..tokens[tokens.size - 1].end].join("")
 }
 
-spec fn sounds_of(word: [Phone]) -> [Size] { word.map(phone => phone.sound) }
+pub spec fn sounds_of(word: [Phone]) -> [Size] { word.map(phone => phone.sound) }
 
-spec fn sounds_in(tokens: [Token]) -> [Size] {
+pub spec fn sounds_in(tokens: [Token]) -> [Size] {
   tokens.flat_map(token => if token.meaning is some(:sound(sound, _)) { [sound] } else { [] })
 }
 

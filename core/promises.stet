@@ -1,0 +1,116 @@
+// The terms that the claims in respell.stet are written in. None of this is built.
+
+part of respell
+
+// Whether this is the phone's sound, with one of the table's spellings for it.
+spec fn Respeller.spells(self, spelled: SpelledSound, phone: Phone) -> Bool {
+  sound = @inventory.sounds.get(phone.sound) else return false
+  sound.symbols.first() == spelled.symbol
+    and spelled.kind == phone.kind
+    and spelled.example == sound.example
+    and any spelling in sound.spellings { spelling.letters == spelled.letters }
+}
+
+spec fn Respeller.spells_each(self, sounds: [SpelledSound], word: [Phone]) -> Bool {
+  sounds.size == word.size and every at, sound in sounds { @spells(sound, word[at]) }
+}
+
+spec fn sounds_of(word: [Syllable]) -> [SpelledSound] { word.flat_map(syllable => syllable.sounds) }
+
+spec fn has_one_nucleus(syllable: Syllable) -> Bool {
+  syllable.sounds.count(sound => sound.kind != :consonant) == 1
+}
+
+// Whether the syllable is this span of the word, spelled out.
+spec fn Respeller.fills(self, syllable: Syllable, word: [Phone], span: Span) -> Bool {
+  span.start <= span.nucleus < span.end <= word.size
+    and @spells_each(syllable.sounds, word[span.start..span.end])
+    and has_one_nucleus(syllable)
+    and nucleus_of(syllable) == span.nucleus - span.start
+    and syllable.stress == word[span.nucleus].stress
+}
+
+// The syllables hold each phone once and in order, have the stress of their nuclei, and are divided
+// where the rules say.
+spec fn Respeller.respells(self, word: [Syllable], phones: [Phone]) -> Bool {
+  word.size > 0
+    and @spells_each(sounds_of(word), phones)
+    and (every at, syllable in word {
+      phones.get(start_of(word, at) + nucleus_of(syllable)) is some(phone)
+        and syllable.stress == phone.stress
+    })
+    and every at in 1..word.size {
+      syllables.is_right_boundary(
+        phones,
+        start_of(word, at - 1) + nucleus_of(word[at - 1]),
+        start_of(word, at),
+        start_of(word, at) + nucleus_of(word[at]),
+        @inventory.onsets,
+      )
+    }
+}
+
+// How many sounds come before the syllable word[at].
+spec fn start_of(word: [Syllable], at: Int) -> Int {
+  if 0 <= at <= word.size { word[..at].sum(syllable => syllable.sounds.size) } else { 0 }
+}
+
+spec fn nucleus_of(syllable: Syllable) -> Int {
+  claim 0 <= result <= syllable.sounds.size
+
+  syllable.sounds.find_where(sound => sound.kind != :consonant) else 0
+}
+
+// Rules 2 and 3 of NOTES.md, as a reader of the syllables would check them.
+spec fn Respeller.is_well_divided(self, word: [Syllable]) -> Bool {
+  (every syllable in word { has_one_nucleus(syllable) })
+    and every at in 1..word.size { @may_follow(word[at], word[at - 1]) }
+}
+
+spec fn Respeller.may_follow(self, syllable: Syllable, previous: Syllable) -> Bool {
+  onset = syllable.sounds[..nucleus_of(syllable)]
+  onset.is_empty() or (@may_begin_syllable(onset) and not ends_in_stressed_short_vowel(previous))
+}
+
+spec fn ends_in_stressed_short_vowel(syllable: Syllable) -> Bool {
+  syllable.stress != :unstressed
+    and syllable.sounds.last() is some(last)
+    and last.kind == :short_vowel
+}
+
+spec fn Respeller.may_begin_syllable(self, consonants: [SpelledSound]) -> Bool {
+  if consonants.size == 1 {
+    return any index in 0..@inventory.sounds.size {
+      @is_sound(consonants[0], index) and not @inventory.onsets.coda_only.has(index)
+    }
+  }
+
+  any cluster in @inventory.onsets.clusters { @are_sounds(consonants, cluster) }
+}
+
+// Whether these are the sounds that have these indexes in the table.
+spec fn Respeller.are_sounds(self, sounds: [SpelledSound], indexes: [Size]) -> Bool {
+  sounds.size == indexes.size and every at, index in indexes { @is_sound(sounds[at], index) }
+}
+
+spec fn Respeller.is_sound(self, spelled: SpelledSound, index: Int) -> Bool {
+  @inventory.sounds.get(index) is some(sound) and sound.symbols.first() == spelled.symbol
+}
+
+spec fn text_of(words: [List<Syllable>]) -> [u8] {
+  words.map(word => word.map(syllable => syllable.text()).join("-")).join(" ")
+}
+
+// The key has each of these sounds once, in order of first use, and nothing else.
+spec fn is_key_for(key: [SpelledSound], sounds: [SpelledSound]) -> Bool {
+  (every sound in sounds { key.has(sound) })
+    and (every entry in key { sounds.has(entry) })
+    and every at in 1..key.size {
+      (sounds.find(key[at - 1]) else 0) < (sounds.find(key[at]) else 0)
+    }
+}
+
+spec fn is_in_key_order(first: SpelledSound, second: SpelledSound) -> Bool {
+  first.letters < second.letters
+    or (first.letters == second.letters and first.symbol <= second.symbol)
+}

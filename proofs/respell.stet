@@ -1,0 +1,43 @@
+// Lemmas for the claims in respell.stet.
+
+part of respell
+
+proof fn boundary_does_no_harm(
+  respeller: Respeller,
+  word: [Phone],
+  previous: Syllable,
+  first: Span,
+  next: Syllable,
+  second: Span,
+) {
+  require respeller.fills(previous, word, first),
+    respeller.fills(next, word, second),
+    first.end == second.start
+  require syllables.is_right_boundary(
+    word, first.nucleus, second.start, second.nucleus, respeller.inventory.onsets,
+  )
+  claim respeller.may_follow(next, previous)
+
+  onset = next.sounds[..nucleus_of(next)]
+  cluster = word[second.start..second.nucleus].map(phone => phone.sound)
+  prove cluster.size == onset.size
+    and every at, index in cluster { respeller.is_sound(onset[at], index) }
+  prove onset.size < 2 or respeller.inventory.onsets.clusters.has(cluster)
+}
+
+proof fn words_keep_their_sounds(
+  respeller: Respeller,
+  words: [List<Syllable>],
+  phones: [List<Phone>],
+) {
+  require words.size == phones.size
+  require every at, word in words { respeller.spells_each(sounds_of(word), phones[at]) }
+  claim respeller.are_sounds(
+    words.flat_map(word => sounds_of(word)),
+    phones.flat_map(word => transcription.sounds_of(word)),
+  )
+
+  if words.size > 0 {
+    words_keep_their_sounds(respeller, words[..words.size - 1], phones[..words.size - 1])
+  }
+}
