@@ -4,6 +4,8 @@
 // many combinations to try them all. But two drafts that have the same unfinished sequence at their
 // ends fare alike from there on, so only the better one has to be kept.
 
+part proofs/misleading
+
 // Where in a syllable a sequence misleads.
 pub type Anchor = anywhere | start | end | whole
 
@@ -15,6 +17,8 @@ const edge = "-"
 // A pattern is a sequence's letters with the edges that it's anchored to. The prefixes are those of
 // every pattern, including the whole of it.
 pub type Avoider { patterns: Map<List<u8>, Misleading>, prefixes: Set<List<u8>> }
+  claim every pattern, _ in @patterns { pattern.size == 0 or @prefixes.has(pattern) }
+  claim every prefix in @prefixes { prefix.size <= 1 or @prefixes.has(prefix[..prefix.size - 1]) }
 
 // A way to spell a syllable's first few sounds.
 type Draft {
@@ -25,6 +29,8 @@ type Draft {
 }
 
 fn Misleading.pattern(self) -> Text {
+  claim result == pattern_of(self)
+
   match @anchor {
     :anywhere => @letters
     :start => "{edge}{@letters}"
@@ -34,34 +40,80 @@ fn Misleading.pattern(self) -> Text {
 }
 
 pub fn Avoider.new(sequences: [Misleading]) -> Avoider {
-  var avoider = Avoider { patterns: Map(), prefixes: Set() }
-  for sequence in sequences {
+  claim result.lists(sequences)
+
+  var patterns = Map<List<u8>, Misleading>(), prefixes = Set<List<u8>>()
+  for at, sequence in sequences {
+    invariant every pattern, _ in patterns { pattern.size == 0 or prefixes.has(pattern) }
+    invariant every prefix in prefixes {
+      prefix.size <= 1 or prefixes.has(prefix[..prefix.size - 1])
+    }
+
+    invariant every done in sequences[..at] { patterns.has(pattern_of(done)) }
+    invariant every pattern, listed in patterns {
+      sequences.has(listed) and pattern == pattern_of(listed)
+    }
+
     pattern = sequence.pattern().into_bytes()
-    for end in 1..=pattern.size { avoider.prefixes.add(pattern[..end]) }
-    avoider.patterns[pattern] = sequence
+    for last in 0..pattern.size {
+      invariant last == 0 or prefixes.has(pattern[..last])
+      invariant every other, _ in patterns { other.size == 0 or prefixes.has(other) }
+      invariant every prefix in prefixes {
+        prefix.size <= 1 or prefixes.has(prefix[..prefix.size - 1])
+      }
+
+      prefixes.add(pattern[..last + 1])
+    }
+
+    patterns[pattern] = sequence
   }
 
-  avoider
+  Avoider { patterns, prefixes }
 }
 
 // Picks one of the spellings on offer for each sound of a syllable, so that it holds the fewest
 // misleading sequences. In a tie, an earlier sound gets its earlier spelling.
 pub fn Avoider.choose(self, offers: [List<Text>]) -> List<Text> {
   require offers.all(offer => not offer.is_empty())
-  claim result.size == offers.size and every at, letters in result { offers[at].has(letters) }
+  claim is_choice(result, offers)
+  claim every other: List<Text> {
+    if is_choice(other, offers) { @found(joined(result)).size <= @found(joined(other)).size }
+  }
 
   var drafts: List<List<Draft>> = [[@extended(Draft { tail: [], faults: 0 }, edge)]]
-  for at, offer in offers { drafts.push(@next_drafts(drafts[at], offer)) }
+  spec first = drafts[0][0]
+  for at, offer in offers {
+    invariant drafts.size == at + 1 and drafts[0] == [first]
+    invariant every i in 0..at { @is_next_step(drafts[i + 1], drafts[i], offers[i]) }
+    invariant every i in 0..at + 1 {
+      every draft in drafts[i] { @is_tail(draft.tail) }
+    }
+
+    drafts.push(@next_drafts(drafts[at], offer))
+  }
 
   var best = drafts[offers.size].find_min_by(draft => @extended(draft, edge).faults)
     else panic("each sound has a spelling, so a draft is left")
+  spec fewest = @total(drafts[offers.size][best], [])
+  prove every draft in drafts[offers.size] { fewest <= @total(draft, []) }
   var chosen: List<Text> = List.filled(offers.size, "")
   for at in reverse 0..offers.size {
     invariant every done in at..offers.size { offers[done].has(chosen[done]) }
+    invariant chosen.size == offers.size and 0 <= best < drafts[at].size
+    invariant @total(drafts[at][best], chosen[at..]) == fewest
 
     draft = drafts[at + 1][best]
     chosen[at] = offers[at][draft.choice]
     best = draft.previous
+    proof step_keeps_total(self, drafts[at][best], draft, chosen[at..])
+  }
+
+  proof first_draft_counts_all(self, first, chosen)
+  prove every other: List<Text> {
+    if is_choice(other, offers) { fewest <= @found(joined(other)).size }
+  } by {
+    no_choice_is_better(self, drafts, offers, other, 0, 0, fewest)
+    first_draft_counts_all(self, first, other)
   }
 
   chosen
@@ -69,9 +121,31 @@ pub fn Avoider.choose(self, offers: [List<Text>]) -> List<Text> {
 
 // Spells one more sound, and keeps the best draft for each tail, in order of preference.
 fn Avoider.next_drafts(self, drafts: [Draft], offer: [Text]) -> List<Draft> {
+  proved require every draft in drafts { @is_tail(draft.tail) }
+  claim @is_next_step(result, drafts, offer)
+  claim every draft in result { @is_tail(draft.tail) }
+
   var best = Map<List<u8>, Draft>()
   for previous, draft in drafts {
+    invariant every tail, kept in best {
+      tail == kept.tail and @is_tail(tail) and @comes_from(kept, drafts, offer)
+    }
+
+    invariant every i in 0..previous {
+      every j in 0..offer.size { @is_matched(best, drafts[i], offer[j]) }
+    }
+
     for choice, letters in offer {
+      invariant every tail, kept in best {
+        tail == kept.tail and @is_tail(tail) and @comes_from(kept, drafts, offer)
+      }
+
+      invariant every i in 0..previous {
+        every j in 0..offer.size { @is_matched(best, drafts[i], offer[j]) }
+      }
+
+      invariant every j in 0..choice { @is_matched(best, draft, offer[j]) }
+
       next = Draft { ..@extended(copy draft, letters), choice, previous }
       if best.get(next.tail) is some(rival) and rival.faults <= next.faults { continue }
       best[next.tail] = next
@@ -82,31 +156,91 @@ fn Avoider.next_drafts(self, drafts: [Draft], offer: [Text]) -> List<Draft> {
 }
 
 fn Avoider.extended(self, take draft: Draft, letters: Str) -> Draft {
+  proved require @is_tail(draft.tail)
+  claim @continues(result, old draft, letters) and @is_tail(result.tail)
+
   draft.faults += @advance(edit draft.tail, letters).size
   draft
 }
 
 // Returns each occurrence of a misleading sequence in a syllable.
 pub fn Avoider.found_in(self, syllable: Str) -> List<Misleading> {
+  claim result == @found(syllable)
+
   var tail = List<u8>()
   @advance(edit tail, "{edge}{syllable}{edge}")
 }
 
 // Moves a tail past some letters, and returns the sequences that end among them.
 fn Avoider.advance(self, edit tail: List<u8>, letters: Str) -> List<Misleading> {
+  proved require @is_tail(tail)
+  claim tail == @tail_of(old tail + letters) and @is_tail(tail)
+  claim result == @ending_among(old tail, letters)
+
   var found = List<Misleading>()
-  for byte in letters.bytes {
+  for at, byte in letters.bytes {
+    invariant tail == @tail_of(old tail + letters.bytes[..at])
+    invariant found == @ending_among(old tail, letters.bytes[..at])
+
+    spec read = old tail + letters.bytes[..at]
+    proof tail_is_enough(self, read, [byte])
+    proof tail_has_each_ending(self, read + [byte])
     tail.push(byte)
     while not tail.is_empty() and not @prefixes.has(tail) {
+      invariant @tail_of(tail) == @tail_of(read + [byte])
       decreases tail.size
 
       _ = tail.remove(0)
     }
 
     for start in 0..tail.size {
+      invariant found + @ending(tail[start..])
+        == @ending_among(old tail, letters.bytes[..at]) + @ending(tail)
+
       if @patterns.get(tail[start..]) is some(sequence) { found.push(sequence) }
     }
   }
 
   found
 }
+
+// The avoider looks for these sequences, and no others.
+pub spec fn Avoider.lists(self, sequences: [Misleading]) -> Bool {
+  (every sequence in sequences { @patterns.has(pattern_of(sequence)) })
+    and every pattern, sequence in @patterns {
+      sequences.has(sequence) and pattern == pattern_of(sequence)
+    }
+}
+
+spec fn pattern_of(sequence: Misleading) -> [u8] {
+  (if sequence.anchor is :start | :whole { "-" } else { "" })
+    + sequence.letters
+    + (if sequence.anchor is :end | :whole { "-" } else { "" })
+}
+
+// Each occurrence of a listed sequence in a syllable.
+pub spec fn Avoider.found(self, syllable: [u8]) -> [Misleading] {
+  @ending_among([], "-" + syllable + "-")
+}
+
+// The occurrences that end in these letters, given what comes before them.
+spec fn Avoider.ending_among(self, before: [u8], letters: [u8]) -> [Misleading] {
+  if letters.size == 0 { return [] }
+  @ending_among(before, letters[..letters.size - 1]) + @ending(before + letters)
+}
+
+// The sequences that a text ends with.
+spec fn Avoider.ending(self, text: [u8]) -> [Misleading] {
+  if text.size == 0 { return [] }
+  if @patterns.get(text) is some(sequence) {
+    [sequence] + @ending(text[1..])
+  } else {
+    @ending(text[1..])
+  }
+}
+
+pub spec fn is_choice(chosen: [Text], offers: [List<Text>]) -> Bool {
+  chosen.size == offers.size and every at, letters in chosen { offers[at].has(letters) }
+}
+
+pub spec fn joined(spellings: [Text]) -> [u8] { spellings.flat_map(letters => letters.bytes) }

@@ -1,0 +1,139 @@
+// Why keeping one draft for each tail finds the best spelling of a syllable.
+
+part of misleading
+
+// The longest end of a text that is the start of a pattern.
+spec fn Avoider.tail_of(self, text: [u8]) -> [u8] {
+  claim @is_tail(result)
+
+  if @is_tail(text) { text } else { @tail_of(text[1..]) }
+}
+
+spec fn Avoider.is_tail(self, text: [u8]) -> Bool { text.size == 0 or @prefixes.has(text) }
+
+// Whether next is the draft with these letters added.
+spec fn Avoider.continues(self, next: Draft, draft: Draft, letters: [u8]) -> Bool {
+  next.tail == @tail_of(draft.tail + letters)
+    and next.faults == draft.faults + @ending_among(draft.tail, letters).size
+}
+
+spec fn Avoider.comes_from(self, next: Draft, drafts: [Draft], offer: [Text]) -> Bool {
+  next.previous < drafts.size
+    and next.choice < offer.size
+    and @continues(next, drafts[next.previous], offer[next.choice])
+}
+
+// Whether the rival would fare at least as well as the draft with these letters added.
+spec fn Avoider.is_as_good(self, rival: Draft, draft: Draft, letters: [u8]) -> Bool {
+  rival.tail == @tail_of(draft.tail + letters)
+    and rival.faults <= draft.faults + @ending_among(draft.tail, letters).size
+}
+
+spec fn Avoider.is_matched(self, best: Map<List<u8>, Draft>, draft: Draft, letters: [u8]) -> Bool {
+  best.get(@tail_of(draft.tail + letters)) is some(rival) and @is_as_good(rival, draft, letters)
+}
+
+// Each next draft is one way to go on, and every way to go on has one that's as good.
+spec fn Avoider.is_next_step(self, next: [Draft], drafts: [Draft], offer: [Text]) -> Bool {
+  (every kept in next { @comes_from(kept, drafts, offer) }) and every draft in drafts {
+    every letters in offer {
+      any rival in next { @is_as_good(rival, draft, letters) }
+    }
+  }
+}
+
+// The faults of the syllable that a draft becomes, if the rest of its sounds have these spellings.
+spec fn Avoider.total(self, draft: Draft, rest: [Text]) -> Int {
+  draft.faults + @ending_among(draft.tail, joined(rest) + "-").size
+}
+
+proof fn tail_has_each_ending(avoider: Avoider, text: [u8]) {
+  claim avoider.ending(avoider.tail_of(text)) == avoider.ending(text)
+}
+
+proof fn tail_is_enough_for_a_byte(avoider: Avoider, text: [u8], byte: u8) {
+  claim avoider.tail_of(avoider.tail_of(text) + [byte]) == avoider.tail_of(text + [byte])
+
+  if not avoider.is_tail(text) {
+    prove (text + [byte])[..text.size] == text
+    prove not avoider.is_tail(text + [byte])
+    tail_is_enough_for_a_byte(avoider, text[1..], byte)
+  }
+}
+
+// What comes before a text's tail makes no difference to what follows.
+proof fn tail_is_enough(avoider: Avoider, text: [u8], letters: [u8]) {
+  decreases letters.size
+
+  spec tail = avoider.tail_of(text)
+
+  claim avoider.tail_of(tail + letters) == avoider.tail_of(text + letters)
+  claim avoider.ending_among(tail, letters) == avoider.ending_among(text, letters)
+
+  if letters.last() is some(byte) {
+    before = letters[..letters.size - 1]
+    tail_is_enough(avoider, text, before)
+    tail_is_enough_for_a_byte(avoider, text + before, byte)
+    tail_is_enough_for_a_byte(avoider, tail + before, byte)
+    tail_has_each_ending(avoider, text + letters)
+    tail_has_each_ending(avoider, tail + letters)
+  }
+}
+
+proof fn endings_add_up(avoider: Avoider, text: [u8], first: [u8], second: [u8]) {
+  decreases second.size
+  claim avoider.ending_among(text, first + second)
+    == avoider.ending_among(text, first) + avoider.ending_among(text + first, second)
+
+  if second.size > 0 {
+    endings_add_up(avoider, text, first, second[..second.size - 1])
+  }
+}
+
+proof fn step_keeps_total(avoider: Avoider, draft: Draft, next: Draft, rest: [Text]) {
+  require rest.size > 0, next.tail == avoider.tail_of(draft.tail + rest[0])
+  claim avoider.total(draft, rest) - draft.faults
+    == avoider.ending_among(draft.tail, rest[0]).size + avoider.total(next, rest[1..]) - next.faults
+
+  prove joined(rest) + "-" == rest[0] + (joined(rest[1..]) + "-")
+
+  endings_add_up(avoider, draft.tail, rest[0], joined(rest[1..]) + "-")
+  tail_is_enough(avoider, draft.tail + rest[0], joined(rest[1..]) + "-")
+}
+
+proof fn first_draft_counts_all(avoider: Avoider, first: Draft, chosen: [Text]) {
+  require first.tail == avoider.tail_of("-"), first.faults == avoider.ending_among([], "-").size
+  claim avoider.total(first, chosen) == avoider.found(joined(chosen)).size
+
+  endings_add_up(avoider, [], "-", joined(chosen) + "-")
+  tail_is_enough(avoider, "-", joined(chosen) + "-")
+}
+
+proof fn no_choice_is_better(
+  avoider: Avoider,
+  drafts: [List<Draft>],
+  offers: [List<Text>],
+  other: [Text],
+  at: Int,
+  index: Int,
+  fewest: Int,
+) {
+  require drafts.size == offers.size + 1,
+    is_choice(other, offers),
+    0 <= at <= offers.size,
+    0 <= index < drafts[at].size
+  require every i in 0..offers.size { avoider.is_next_step(drafts[i + 1], drafts[i], offers[i]) }
+  require every draft in drafts[offers.size] { fewest <= avoider.total(draft, []) }
+  decreases offers.size - at
+  claim fewest <= avoider.total(drafts[at][index], other[at..])
+
+  if at < offers.size {
+    draft = drafts[at][index]
+    prove any rival in drafts[at + 1] { avoider.is_as_good(rival, draft, other[at]) }
+    if drafts[at + 1].find_where(rival => avoider.is_as_good(rival, draft, other[at]))
+        is some(next) {
+      no_choice_is_better(avoider, drafts, offers, other, at + 1, next, fewest)
+      step_keeps_total(avoider, draft, drafts[at + 1][next], other[at..])
+    }
+  }
+}
