@@ -8,7 +8,7 @@ import unicode
 import ./core/inventory { Inventory }
 import ./core/misleading
 import ./core/phones { Phone }
-import ./core/positions
+import ./core/positions { Place }
 import ./core/scheme
 import ./core/syllables { Span }
 import ./core/transcription
@@ -131,6 +131,10 @@ fn Respeller.spell_word(self, word: [Phone]) -> List<Syllable> {
       @fills(spelled[i], word, spans[i]) and start_of(spelled, i) == spans[i].start
     }
 
+    invariant every i in 0..at {
+      @is_well_spelled(spelled[i], word[spans[i].start..spans[i].end], i == 0, i == spans.size - 1)
+    }
+
     spelled.push(@spell_syllable(word, span))
   }
 
@@ -144,6 +148,7 @@ fn Respeller.spell_word(self, word: [Phone]) -> List<Syllable> {
 fn Respeller.spell_syllable(self, word: [Phone], span: Span) -> Syllable {
   proved require syllables.has_one_nucleus(word, span)
   claim @fills(result, word, span)
+  claim @is_well_spelled(result, word[span.start..span.end], span.start == 0, span.end == word.size)
 
   own = word[span.start..span.end]
   offers = List.filled_by(own.size, at => {
@@ -151,11 +156,26 @@ fn Respeller.spell_syllable(self, word: [Phone], span: Span) -> Syllable {
   })
 
   chosen = @inventory.avoider.choose(offers)
-  Syllable {
+  syllable = Syllable {
     sounds: List.filled_by(own.size, at => @spelled_sound(own[at], chosen[at])),
     stress: word[span.nucleus].stress,
     misleading: @inventory.avoider.found_in(chosen.join("")),
   }
+
+  spec is_first = span.start == 0
+  spec is_last = span.end == word.size
+  prove @fills(syllable, word, span)
+  prove syllable.sounds.map(sound => sound.letters) == chosen
+  prove chosen.join("") == misleading.joined(chosen) by { join_is_joined(chosen) }
+  prove every at in 0..own.size {
+    place_of(syllable, at, is_first, is_last) == positions.place_in(word, span, span.start + at)
+  }
+
+  prove every other: List<Text> {
+    @may_spell(other, syllable, own, is_first, is_last) == misleading.is_choice(other, offers)
+  }
+
+  syllable
 }
 
 fn Respeller.spelled_sound(self, phone: Phone, letters: Str) -> SpelledSound {

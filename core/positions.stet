@@ -22,7 +22,15 @@ pub data Spelling { letters: Text, position: Position = :anywhere }
 pub fn offered(spellings: [Spelling], word: [Phone], syllable: Span, at: Size) -> List<Text> {
   require at < word.size and syllable.nucleus < word.size
   require word[at].kind.is_nucleus() == (at == syllable.nucleus)
+  proved require syllable.start <= at < syllable.end <= word.size
   claim if is_complete(spellings, word[at].kind) { not result.is_empty() }
+
+  spec place = place_in(word, syllable, at)
+
+  claim every letters in result { is_offered(letters, spellings, place) }
+  claim every spelling in spellings {
+    if suits(spelling.position, place) { result.has(spelling.letters) }
+  }
 
   spellings.filter(each => each.position.holds(word, syllable, at)).map(each => each.letters)
 }
@@ -63,4 +71,48 @@ pub fn is_complete(spellings: [Spelling], kind: Kind) -> Bool {
 
 fn has(spellings: [Spelling], position: Position) -> Bool {
   spellings.any(each => each.position == position)
+}
+
+// Where a sound is. Its syllable has this many sounds before and after it.
+pub spec data Place {
+  before: Int,
+  after: Int,
+  past_nucleus: Int,  // This is 0 for the nucleus, and negative before it.
+  has_short_vowel: Bool,
+  is_in_first_syllable: Bool,
+  is_in_last_syllable: Bool,
+}
+
+pub spec fn place_in(word: [Phone], syllable: Span, at: Int) -> Place {
+  Place {
+    before: at - syllable.start,
+    after: syllable.end - at - 1,
+    past_nucleus: at - syllable.nucleus,
+    has_short_vowel: word.get(syllable.nucleus) is some(phone) and phone.kind == :short_vowel,
+    is_in_first_syllable: syllable.start == 0,
+    is_in_last_syllable: syllable.end == word.size,
+  }
+}
+
+pub spec fn is_offered(letters: [u8], spellings: [Spelling], place: Place) -> Bool {
+  any spelling in spellings {
+    spelling.letters == letters and suits(spelling.position, place)
+  }
+}
+
+// The table of positions in README.md.
+spec fn suits(position: Position, place: Place) -> Bool {
+  match position {
+    :anywhere => true
+    :onset => place.past_nucleus < 0
+    :coda => place.past_nucleus > 0
+    :after_short_vowel => place.past_nucleus == 1 and place.has_short_vowel
+    :open => place.past_nucleus == 0 and place.after == 0
+    :closed => place.past_nucleus == 0 and place.after > 0
+    :alone => place.before == 0 and place.after == 0
+    :syllable_start => place.before == 0
+    :syllable_end => place.after == 0
+    :word_start => place.before == 0 and place.is_in_first_syllable
+    :word_end => place.after == 0 and place.is_in_last_syllable
+  }
 }

@@ -30,14 +30,24 @@ spec fn Respeller.fills(self, syllable: Syllable, word: [Phone], span: Span) -> 
     and syllable.stress == word[span.nucleus].stress
 }
 
-// The syllables hold each phone once and in order, have the stress of their nuclei, and are divided
-// where the rules say.
+// The syllables hold each phone once and in order, have the stress of their nuclei, are spelled as
+// well as the table allows, and are divided where the rules say.
 spec fn Respeller.respells(self, word: [Syllable], phones: [Phone]) -> Bool {
   word.size > 0
     and @spells_each(sounds_of(word), phones)
     and (every at, syllable in word {
       phones.get(start_of(word, at) + nucleus_of(syllable)) is some(phone)
         and syllable.stress == phone.stress
+    })
+    and (every at, syllable in word {
+      start = start_of(word, at)
+      0 <= start <= phones.size - syllable.sounds.size
+        and @is_well_spelled(
+          syllable,
+          phones[start..start + syllable.sounds.size],
+          at == 0,
+          at == word.size - 1,
+        )
     })
     and every at in 1..word.size {
       syllables.is_right_boundary(
@@ -48,6 +58,55 @@ spec fn Respeller.respells(self, word: [Syllable], phones: [Phone]) -> Bool {
         @inventory.onsets,
       )
     }
+}
+
+// Rule 4 of NOTES.md. The syllable's spellings suit their positions, it names just the misleading
+// sequences that it has, and no other suitable spellings would have fewer.
+spec fn Respeller.is_well_spelled(
+  self,
+  syllable: Syllable,
+  phones: [Phone],
+  is_first: Bool,
+  is_last: Bool,
+) -> Bool {
+  opaque
+
+  avoider = @inventory.avoider
+  chosen = syllable.sounds.map(sound => sound.letters)
+  @may_spell(chosen, syllable, phones, is_first, is_last)
+    and syllable.misleading == avoider.found(misleading.joined(chosen))
+    and every other: List<Text> {
+      if @may_spell(other, syllable, phones, is_first, is_last) {
+        syllable.misleading.size <= avoider.found(misleading.joined(other)).size
+      }
+    }
+}
+
+// Whether the table offers each of these spellings, for its sound's place in the syllable.
+spec fn Respeller.may_spell(
+  self,
+  spellings: [Text],
+  syllable: Syllable,
+  phones: [Phone],
+  is_first: Bool,
+  is_last: Bool,
+) -> Bool {
+  spellings.size == phones.size and every at, letters in spellings {
+    @inventory.sounds.get(phones[at].sound) is some(sound)
+      and positions.is_offered(letters, sound.spellings, place_of(syllable, at, is_first, is_last))
+  }
+}
+
+spec fn place_of(syllable: Syllable, at: Int, is_first: Bool, is_last: Bool) -> Place {
+  Place {
+    before: at,
+    after: syllable.sounds.size - at - 1,
+    past_nucleus: at - nucleus_of(syllable),
+    has_short_vowel: syllable.sounds.get(nucleus_of(syllable)) is some(sound)
+      and sound.kind == :short_vowel,
+    is_in_first_syllable: is_first,
+    is_in_last_syllable: is_last,
+  }
 }
 
 // How many sounds come before the syllable word[at].

@@ -41,3 +41,9 @@ proof fn words_keep_their_sounds(
     words_keep_their_sounds(respeller, words[..words.size - 1], phones[..words.size - 1])
   }
 }
+
+proof fn join_is_joined(spellings: [Text]) {
+  claim spellings.join("") == misleading.joined(spellings)
+
+  if spellings.size > 0 { join_is_joined(spellings[..spellings.size - 1]) }
+}
