@@ -51,6 +51,9 @@ pub fn english() -> Scheme {
 
 // Checks a scheme. Make one Respeller, and use it for any number of transcriptions.
 pub fn Respeller.new(rules: Scheme) -> Respeller fails SchemeError {
+  // The tables that the claims below speak of are the scheme's.
+  claim if succeeds { result.inventory.follows(rules) }
+
   Respeller { inventory: Inventory(rules) }
 }
 

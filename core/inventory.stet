@@ -6,7 +6,7 @@ import ./misleading { Avoider, Misleading }
 import ./positions { Position, is_complete }
 import ./scheme { Scheme, Sound }
 import ./syllables { Onsets }
-import ./symbols { Meaning, Symbols, glyph_keys, glyphs }
+import ./symbols { Meaning, Symbols, is_written, keys_of }
 
 pub type Inventory {
   pub readonly sounds: List<Sound>,
@@ -46,6 +46,8 @@ pub SchemeError is Shown {
 }
 
 pub fn Inventory.new(scheme: Scheme) -> Inventory {
+  claim if succeeds { result.follows(scheme) }
+
   sounds = scheme.sounds.map(sound => checked_sound(sound))
   symbols = symbols_of(scheme)
   onsets = onsets_of(scheme, symbols)
@@ -55,6 +57,8 @@ pub fn Inventory.new(scheme: Scheme) -> Inventory {
 }
 
 fn checked_sound(take sound: Sound) -> Sound {
+  claim if succeeds { is_copy_of(result, old sound) }
+
   symbol = sound.symbols.first() else fail SchemeError.no_symbol(sound.example)
   if sound.example.is_blank() { fail SchemeError.no_example(symbol) }
 
@@ -76,6 +80,8 @@ fn checked_sound(take sound: Sound) -> Sound {
 // No letters would hide a sound, a capital would look like stress, and a hyphen or a space would
 // look like a break.
 fn checked_letters(letters: Str) -> Text {
+  claim if succeeds { is_composed(result, letters) }
+
   is_valid = letters.char_list().first() is some(first)
     and not is_diacritic(first)
     and letters.char_list()
@@ -91,11 +97,17 @@ fn is_diacritic(char: Char) -> Bool {
 }
 
 fn symbols_of(scheme: Scheme) -> Symbols {
+  claim if succeeds {
+    knows_all(result, scheme, scheme.sounds.size) and knows_only(result, scheme)
+  }
+
   var symbols = Symbols()
   define(edit symbols, scheme.primary_stress, :stress(:primary))
   define(edit symbols, scheme.secondary_stress, :stress(:secondary))
   define(edit symbols, scheme.syllable_break, :syllable_break)
   for index, sound in scheme.sounds {
+    invariant knows_all(symbols, scheme, index) and knows_only(symbols, scheme)
+
     define(edit symbols, sound.symbols, :sound(index, sound.kind))
   }
 
@@ -103,7 +115,16 @@ fn symbols_of(scheme: Scheme) -> Symbols {
 }
 
 fn define(edit symbols: Symbols, written: [Text], meaning: Meaning) {
-  for symbol in written {
+  claim if succeeds {
+    every symbol in written { symbols.knows(symbol, meaning) }
+  }
+
+  claim only_gains(symbols, old symbols, written, meaning)
+
+  for at, symbol in written {
+    invariant every done in written[..at] { symbols.knows(done, meaning) }
+    invariant only_gains(symbols, old symbols, written, meaning)
+
     chars = symbol.char_list()
     if chars.is_empty() or is_diacritic(chars[0]) or chars.any(char => char.is_space()) {
       fail SchemeError.invalid_symbol(symbol)
@@ -114,6 +135,8 @@ fn define(edit symbols: Symbols, written: [Text], meaning: Meaning) {
 }
 
 fn onsets_of(scheme: Scheme, symbols: Symbols) -> Onsets {
+  claim if succeeds { are_onsets_of(result, scheme, symbols) }
+
   var onsets = Onsets {}
   for symbol in scheme.coda_only {
     some([sound]) = consonants_in(symbol, symbols) else fail SchemeError.not_a_consonant(symbol)
@@ -135,7 +158,7 @@ fn onsets_of(scheme: Scheme, symbols: Symbols) -> Onsets {
 // Returns none if the text holds anything else. A break just keeps symbols apart, as in "t.s".
 fn consonants_in(text: Str, symbols: Symbols) -> List<Size>? {
   var sounds = List<Size>()
-  for token in symbols.scan(glyph_keys(glyphs(text))) {
+  for token in symbols.scan(keys_of(text)) {
     match try token.meaning {
       :sound(sound, :consonant) => sounds.push(sound)
       :syllable_break => {}
@@ -144,4 +167,92 @@ fn consonants_in(text: Str, symbols: Symbols) -> List<Size>? {
   }
 
   sounds
+}
+
+// The inventory has all that the scheme lists, and nothing else.
+pub spec fn Inventory.follows(self, scheme: Scheme) -> Bool {
+  @sounds.size == scheme.sounds.size
+    and (every at, sound in @sounds { is_copy_of(sound, scheme.sounds[at]) })
+    and knows_all(@symbols, scheme, scheme.sounds.size)
+    and knows_only(@symbols, scheme)
+    and are_onsets_of(@onsets, scheme, @symbols)
+    and any sequences: List<Misleading> {
+      @avoider.lists(sequences) and are_copies_of(sequences, scheme.misleading)
+    }
+}
+
+// A copy may differ in how the accents of its letters are encoded.
+spec fn is_copy_of(sound: Sound, given: Sound) -> Bool {
+  sound.kind == given.kind
+    and sound.symbols == given.symbols
+    and sound.example == given.example
+    and sound.spellings.size == given.spellings.size
+    and every at, spelling in sound.spellings {
+      spelling.position == given.spellings[at].position
+        and is_composed(spelling.letters, given.spellings[at].letters)
+    }
+}
+
+spec fn are_copies_of(sequences: [Misleading], given: [Misleading]) -> Bool {
+  sequences.size == given.size and every at, sequence in sequences {
+    sequence.anchor == given[at].anchor and is_composed(sequence.letters, given[at].letters)
+  }
+}
+
+spec fn is_composed(letters: Str, given: Str) -> Bool {
+  unicode.nfc(given) returns _ and unicode.nfc(given) == letters
+}
+
+// Every mark has its meaning, and so has every symbol of this many sounds.
+spec fn knows_all(symbols: Symbols, scheme: Scheme, count: Int) -> Bool {
+  (every mark in scheme.primary_stress { symbols.knows(mark, :stress(:primary)) })
+    and (every mark in scheme.secondary_stress { symbols.knows(mark, :stress(:secondary)) })
+    and (every mark in scheme.syllable_break { symbols.knows(mark, :syllable_break) })
+    and every index, sound in scheme.sounds {
+      if index < count {
+        every symbol in sound.symbols { symbols.knows(symbol, :sound(index, sound.kind)) }
+      }
+    }
+}
+
+// Nothing has a meaning that the scheme doesn't give it.
+spec fn knows_only(symbols: Symbols, scheme: Scheme) -> Bool {
+  every keys: List<Text> {
+    if symbols.meaning_of(keys) is some(meaning) {
+      match meaning {
+        :word_break => is_written(keys, " ")
+        :syllable_break => is_among(keys, scheme.syllable_break)
+        :stress(:primary) => is_among(keys, scheme.primary_stress)
+        :stress(:secondary) => is_among(keys, scheme.secondary_stress)
+        :stress(:unstressed) => false
+        :sound(index, kind) => scheme.sounds.get(index) is some(sound)
+          and sound.kind == kind
+          and is_among(keys, sound.symbols)
+      }
+    }
+  }
+}
+
+spec fn is_among(keys: [Text], written: [Text]) -> Bool {
+  any symbol in written { is_written(keys, symbol) }
+}
+
+spec fn only_gains(symbols: Symbols, before: Symbols, written: [Text], meaning: Meaning) -> Bool {
+  every keys: List<Text> {
+    symbols.meaning_of(keys) == before.meaning_of(keys)
+      or (before.meaning_of(keys) is none
+        and symbols.meaning_of(keys) == meaning
+        and is_among(keys, written))
+  }
+}
+
+spec fn are_onsets_of(onsets: Onsets, scheme: Scheme, symbols: Symbols) -> Bool {
+  onsets.clusters.size == scheme.clusters.size
+    and (every at, cluster in onsets.clusters {
+      consonants_in(scheme.clusters[at], symbols) == cluster
+    })
+    and onsets.coda_only.size == scheme.coda_only.size
+    and every at, sound in onsets.coda_only {
+      consonants_in(scheme.coda_only[at], symbols) is some([only]) and only == sound
+    }
 }

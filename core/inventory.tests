@@ -34,7 +34,7 @@ test "every mark that a scheme lists has its meaning" {
   )
 
   for mark in marks.words() {
-    expect symbols.scan(glyph_keys(glyphs(mark))).map(token => token.meaning) == [meaning]
+    expect symbols.scan(keys_of(mark)).map(token => token.meaning) == [meaning]
   }
 }
 

@@ -28,7 +28,15 @@ pub fn glyph_keys(written: [Text]) -> List<Text> {
   written.map(glyph => if unicode.trim(glyph).is_empty() { " " } else { unicode.nfd(glyph) })
 }
 
+// The form in which the table holds a symbol.
+pub fn keys_of(symbol: Str) -> List<Text> { glyph_keys(glyphs(symbol)) }
+
 pub fn Symbols.new() -> Symbols {
+  claim every keys: List<Text> {
+    result.meaning_of(keys) is none | some(:word_break)
+      and (result.meaning_of(keys) is none or is_written(keys, " "))
+  }
+
   var symbols = Symbols { meanings: Map(), longest: 0 }
   _ = symbols.add(" ", :word_break)
   symbols
@@ -36,7 +44,14 @@ pub fn Symbols.new() -> Symbols {
 
 // Returns false if the symbol already means something else.
 pub fn Symbols.add(edit self, symbol: Str, meaning: Meaning) -> Bool {
-  keys = glyph_keys(glyphs(symbol))
+  claim result == @knows(symbol, meaning)
+  claim every other: List<Text> {
+    @meaning_of(other)
+      == ((old self).meaning_of(other) else if is_written(other, symbol) { meaning } else { none })
+  }
+
+  keys = keys_of(symbol)
+  prove is_written(keys, symbol)
   @longest = max(@longest, keys.size)
   @meanings.get_or_insert(keys, meaning) == meaning
 }
@@ -93,4 +108,15 @@ pub spec fn covers(tokens: [Token], size: Int) -> Bool {
 pub spec fn Symbols.has_read(self, keys: [Text], token: Token) -> Bool {
   token.start < token.end <= keys.size
     and token.meaning == @meanings.get(keys[token.start..token.end])
+}
+
+pub spec fn Symbols.meaning_of(self, keys: [Text]) -> Meaning? { @meanings.get(keys) }
+
+// Whether these glyphs are this symbol.
+pub spec fn is_written(keys: [Text], symbol: Str) -> Bool {
+  keys_of(symbol) returns _ and keys_of(symbol) == keys
+}
+
+pub spec fn Symbols.knows(self, symbol: Str, meaning: Meaning) -> Bool {
+  keys_of(symbol) returns _ and @meaning_of(keys_of(symbol)) == meaning
 }
