@@ -29,6 +29,19 @@ test "only a marked primary stress is in capitals" {
   expect respelled("ˈfɪfˈtyn").text == "FIF-TÜN"
 }
 
+test "of a dot and a stress mark with only consonants between them, the later is the break" {
+  expect respelled("əˈt.ə").text == "uht-UH"
+  expect respelled("ə.kˈtə").text == "uhk-TUH"
+  expect respelled("kˈtə").text == "KTUH"
+}
+
+test "slashes around the whole text are never sounds, even if the table lists one" {
+  respeller = Respeller(Scheme.parse("{small_scheme}\nconsonant / | tsk | a click"))
+  expect respeller.respell("/ə/").text == "uh"
+  expect respeller.respell(each("//ə//", "[/ə/]")).text == "tskuhtsk"
+  expect respeller.respell("/ə").text == "tskuh"
+}
+
 test "a spelling suits its position" { expect respelled("kɪˈnɛtɪk").text == "kih-NET-ik" }
 
 test "a misleading sequence is avoided, or else named" {

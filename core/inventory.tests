@@ -17,6 +17,9 @@ test "a cluster is made of consonants, and the first may begin a syllable" {
   cluster = each("sx", "sa", "ˈst", ".", "st")
   expect inventory_with("clusters {cluster}\ncoda_only s") fails :invalid_cluster(_)
   expect inventory_with(each("clusters tx", "clusters ta")) fails :invalid_cluster(_)
+  expect inventory_with("syllabic_consonant n̩ | uhn | button\nclusters tn̩") fails :invalid_cluster(
+    _
+  )
   expect inventory_with("coda_only {each("a", "x", "st")}") fails :not_a_consonant(_)
 }
 
@@ -40,7 +43,11 @@ test "every mark that a scheme lists has its meaning" {
 
 test "a sound has a symbol that can be matched" {
   expect inventory_with("vowel | o | cot") fails :no_symbol("cot")
-  scheme = Scheme { sounds: [], syllable_break: [each("", "a b", "\u{303}")] }
+  scheme = Scheme {
+    sounds: [],
+    syllable_break: [each("", "a b", "\u{303}", "\u{903}", "\u{20dd}")],
+  }
+
   expect Inventory(scheme) fails :invalid_symbol(_)
 }
 

@@ -13,6 +13,11 @@ fn scanned(known: Str, text: Str) -> Text {
 
 test "the longest symbol wins" { expect scanned("t ʃ tʃ a aɪ ɪ", "tʃaɪt") == "tʃ|aɪ|t" }
 
+test "a symbol may be of any length" {
+  long = "a".repeat(each(2..40))
+  expect scanned("{long} a", "{long}a") == "{long}|a"
+}
+
 test "a shorter symbol wins if the rest can't be read otherwise" {
   expect scanned("a ai iː", "aiː") == "a|iː"
 }

@@ -1,4 +1,4 @@
-import respell { Kind, Misleading, Respeller }
+import respell { Kind, Respeller }
 
 fn said(transcription: Str) -> Text { Respeller(respell.english()).respell(transcription).text }
 
@@ -132,11 +132,36 @@ test "the spellings that are kept for one position" {
   expect said("ˈmɛri ˈmætʃ ˈriːtʃ") == "MERR-ee MATCH REECH"
   expect said("ˈmɛ bɪˈɡɪn ˈdʌ") == "MEH bih-GHIN DUH"
   expect said("ˈaɪ ˈaɪs ˈmaɪ") == "EYE EYESS MY"
+  expect said("ˈhaɪˌaɪ ˈsɒr ˈbiːr") == "HY-eye SORR BEER"
+}
 
-  // Each of these could avoid a sequence, but isn't for that side of the vowel.
-  var scheme = respell.english()
-  scheme.misleading = [Misleading { letters: "sa" }, Misleading { letters: "g", anchor: :end }]
-  expect Respeller(scheme).respell("ˈsæɡ").text == "SAG"
+// A later spelling may only show once a user adds a sequence of their own, so these are compared.
+test "just these sounds have a choice of spellings" {
+  var choices = List<Text>()
+  for sound in respell.english().sounds {
+    if sound.spellings.size == 1 { continue }
+    choices.push(sound.spellings.map(one => "{one.letters}:{one.position.name}").join(" "))
+  }
+
+  expect choices == [
+    "tch:after_short_vowel ch:anywhere",
+    "g:anywhere gh:onset",
+    "rr:after_short_vowel r:anywhere",
+    "s:anywhere ss:coda",
+    "e:closed eh:anywhere",
+    "i:closed ih:anywhere",
+    "u:closed uh:anywhere",
+    "oo:anywhere ooh:anywhere",
+    "eye:syllable_start y:open igh:anywhere",
+    "ow:anywhere ou:anywhere",
+    "ar:anywhere ahr:anywhere",
+    "or:anywhere awr:anywhere",
+  ]
+}
+
+test "the marks are just those of the IPA" {
+  scheme = respell.english()
+  expect scheme.primary_stress + scheme.secondary_stress + scheme.syllable_break == ["ˈ", "ˌ", "."]
 }
 
 test "just these clusters begin a syllable" {
