@@ -66,6 +66,10 @@ pub fn Respeller.respell(self, text: Str) -> Respelling fails TranscriptionError
   claim if tokens.any(token => token.meaning is none) { fails :unknown_symbols(_) }
   claim succeeds == transcription.is_well_formed(tokens)
 
+  // The two exceptions are counts, of bytes and of misleading sequences, which would have to pass
+  // 2^56.
+  claim never panics except [transcription.offset_after, misleading.Avoider.extended]
+
   // Each word is the respelling of the one that was written in its place.
   claim if succeeds {
     result.words.size == written.size
@@ -89,6 +93,10 @@ pub fn Respeller.respell(self, text: Str) -> Respelling fails TranscriptionError
   }
 
   phones = transcription.read_words(text, @inventory.symbols)
+  prove every word in phones {
+    every phone in word { @inventory.has_sound(phone.sound, phone.kind) }
+  }
+
   words = phones.map(word => @spell_word(word))
   proof words_keep_their_sounds(self, words, phones)
   hyphenated = words.map(word => word.map(syllable => syllable.text()).join("-"))
@@ -122,6 +130,9 @@ fn key_for(sounds: [SpelledSound]) -> List<SpelledSound> {
 }
 
 fn Respeller.spell_word(self, word: [Phone]) -> List<Syllable> {
+  proved require word.any(phone => phone.kind != :consonant)
+  proved require every phone in word { @inventory.has_sound(phone.sound, phone.kind) }
+  claim never panics except [misleading.Avoider.extended]
   claim @respells(result, word)
   claim @is_well_divided(result)
 
@@ -150,6 +161,8 @@ fn Respeller.spell_word(self, word: [Phone]) -> List<Syllable> {
 
 fn Respeller.spell_syllable(self, word: [Phone], span: Span) -> Syllable {
   proved require syllables.has_one_nucleus(word, span)
+  proved require every phone in word { @inventory.has_sound(phone.sound, phone.kind) }
+  claim never panics except [misleading.Avoider.extended]
   claim @fills(result, word, span)
   claim @is_well_spelled(result, word[span.start..span.end], span.start == 0, span.end == word.size)
 

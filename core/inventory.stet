@@ -3,6 +3,7 @@
 
 import unicode
 import ./misleading { Avoider, Misleading }
+import ./phones { Kind }
 import ./positions { Position, is_complete }
 import ./scheme { Scheme, Sound }
 import ./syllables { Onsets }
@@ -14,6 +15,15 @@ pub type Inventory {
   pub readonly onsets: Onsets,
   pub readonly avoider: Avoider,
 }
+  // Whatever sound a word has, it can be spelled wherever it is.
+  claim every sound in @sounds {
+    sound.symbols.size > 0 and is_complete(sound.spellings, sound.kind)
+  }
+  claim every keys: List<Text> {
+    if @symbols.meaning_of(keys) is some(:sound(index, kind)) {
+      @sounds.get(index) is some(sound) and sound.kind == kind
+    }
+  }
 
 // A case holds the symbol, letters or cluster at fault. For no_symbol, it's the sound's example.
 pub type SchemeError =
@@ -58,6 +68,9 @@ pub fn Inventory.new(scheme: Scheme) -> Inventory {
 
 fn checked_sound(take sound: Sound) -> Sound {
   claim if succeeds { is_copy_of(result, old sound) }
+  claim if succeeds {
+    result.symbols.size > 0 and is_complete(result.spellings, result.kind)
+  }
 
   symbol = sound.symbols.first() else fail SchemeError.no_symbol(sound.example)
   if sound.example.is_blank() { fail SchemeError.no_example(symbol) }
@@ -167,6 +180,10 @@ fn consonants_in(text: Str, symbols: Symbols) -> List<Size>? {
   }
 
   sounds
+}
+
+pub spec fn Inventory.has_sound(self, index: Int, kind: Kind) -> Bool {
+  @sounds.get(index) is some(sound) and sound.kind == kind
 }
 
 // The inventory has all that the scheme lists, and nothing else.

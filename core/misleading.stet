@@ -75,6 +75,7 @@ pub fn Avoider.new(sequences: [Misleading]) -> Avoider {
 // misleading sequences. In a tie, an earlier sound gets its earlier spelling.
 pub fn Avoider.choose(self, offers: [List<Text>]) -> List<Text> {
   require offers.all(offer => not offer.is_empty())
+  claim never panics except [Avoider.extended]
   claim is_choice(result, offers)
   claim every other: List<Text> {
     if is_choice(other, offers) { @found(joined(result)).size <= @found(joined(other)).size }
@@ -84,6 +85,7 @@ pub fn Avoider.choose(self, offers: [List<Text>]) -> List<Text> {
   spec first = drafts[0][0]
   for at, offer in offers {
     invariant drafts.size == at + 1 and drafts[0] == [first]
+    invariant drafts[at].size > 0
     invariant every i in 0..at { @is_next_step(drafts[i + 1], drafts[i], offers[i]) }
     invariant every i in 0..at + 1 {
       every draft in drafts[i] { @is_tail(draft.tail) }
@@ -103,6 +105,7 @@ pub fn Avoider.choose(self, offers: [List<Text>]) -> List<Text> {
     invariant @total(drafts[at][best], chosen[at..]) == fewest
 
     draft = drafts[at + 1][best]
+    prove @comes_from(draft, drafts[at], offers[at])
     chosen[at] = offers[at][draft.choice]
     best = draft.previous
     proof step_keeps_total(self, drafts[at][best], draft, chosen[at..])

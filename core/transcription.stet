@@ -42,6 +42,20 @@ pub fn read_words(transcription: Str, symbols: Symbols) -> List<List<Phone>> {
     result.flat_map(word => sounds_of(word)) == sounds_in(tokens)
   }
 
+  // What's read can be spelled.
+  claim never panics except [offset_after]
+  claim if succeeds {
+    every word in result { word.any(phone => phone.kind != :consonant) }
+  }
+
+  claim if succeeds {
+    every word in result {
+      every phone in word {
+        any keys: List<Text> { symbols.meaning_of(keys) == :sound(phone.sound, phone.kind) }
+      }
+    }
+  }
+
   written = glyphs(transcription)
   words_of(symbols.scan(without_brackets(glyph_keys(written))), written)
 }
@@ -69,6 +83,12 @@ fn without_brackets(take keys: List<Text>) -> List<Text> {
 }
 
 fn words_of(tokens: [Token], written: [Text]) -> List<List<Phone>> {
+  proved require are_in_order(tokens, written.size)
+  claim never panics except [offset_after]
+  claim if succeeds {
+    every word in result { is_made_of(word, tokens) }
+  }
+
   claim if tokens.any(token => token.meaning is none) { fails :unknown_symbols(_) }
   claim succeeds == is_well_formed(tokens)
   claim if succeeds { are_words_in(result, tokens) }
@@ -89,6 +109,7 @@ fn words_of(tokens: [Token], written: [Text]) -> List<List<Phone>> {
       is_valid_word(words_in(tokens)[at]) and word == phones_in(words_in(tokens)[at])
     }
 
+    invariant every word in words { is_made_of(word, tokens) }
     decreases tokens.size - start
 
     rest = tokens[start..]
@@ -106,19 +127,27 @@ fn words_of(tokens: [Token], written: [Text]) -> List<List<Phone>> {
 }
 
 fn unknown_symbols(tokens: [Token], written: [Text]) -> List<UnknownSymbol> {
+  proved require are_in_order(tokens, written.size)
   claim result.size == tokens.count(token => token.meaning is none)
 
   var found = List<UnknownSymbol>(), offset: Size = 0
   for token in tokens {
     symbol = written[token.start..token.end].join("")
     if token.meaning is none { found.push(UnknownSymbol { symbol, offset }) }
-    offset += symbol.size
+    offset = offset_after(offset, symbol)
   }
 
   found
 }
 
+// This can't overflow, since it stays within the text, but that isn't proved.
+fn offset_after(offset: Size, symbol: Str) -> Size { offset + symbol.size }
+
 fn word_of(tokens: [Token], written: [Text]) -> List<Phone> {
+  proved require tokens.size > 0 and are_in_order(tokens, written.size)
+  proved require every token in tokens { token.meaning is not none }
+  claim never panics
+  claim if succeeds { is_made_of(result, tokens) }
   claim succeeds == is_valid_word(tokens)
   claim if succeeds { result == phones_in(tokens) }
   claim if succeeds { sounds_of(result) == sounds_in(tokens) }
@@ -136,6 +165,11 @@ fn word_of(tokens: [Token], written: [Text]) -> List<Phone> {
   for at, token in tokens {
     invariant sounds_of(word) == sounds_in(tokens[..at])
     invariant word == phones_in(tokens[..at])
+    invariant every phone in word {
+      tokens.any(one => one.meaning == :sound(phone.sound, phone.kind))
+    }
+
+    invariant word.any(phone => phone.kind != :consonant) or not tokens[..at].any(marks_nucleus)
     invariant stress == stress_after(tokens[..at])
     invariant primaries_of(word) + (if stress == :primary { 1 } else { 0 })
       == primaries_in(tokens[..at])
@@ -292,4 +326,17 @@ proof fn parts_between_stresses(tokens: [Token]) {
 
 spec fn marks_nucleus(token: Token) -> Bool {
   token.meaning is some(:sound(_, :vowel | :short_vowel | :syllabic_consonant))
+}
+
+spec fn are_in_order(tokens: [Token], size: Int) -> Bool {
+  every last in 0..tokens.size {
+    every first in 0..last + 1 { tokens[first].start < tokens[last].end <= size }
+  }
+}
+
+// The word has a nucleus, and only sounds that the tokens have.
+spec fn is_made_of(word: [Phone], tokens: [Token]) -> Bool {
+  word.any(phone => phone.kind != :consonant) and every phone in word {
+    tokens.any(token => token.meaning == :sound(phone.sound, phone.kind))
+  }
 }
