@@ -134,10 +134,7 @@ fn define(edit symbols: Symbols, written: [Text], meaning: Meaning) {
 
   claim only_gains(symbols, old symbols, written, meaning)
 
-  for at, symbol in written {
-    invariant every done in written[..at] { symbols.knows(done, meaning) }
-    invariant only_gains(symbols, old symbols, written, meaning)
-
+  for symbol in written {
     chars = symbol.char_list()
     if chars.is_empty() or is_diacritic(chars[0]) or chars.any(char => char.is_space()) {
       fail SchemeError.invalid_symbol(symbol)

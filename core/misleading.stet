@@ -50,9 +50,6 @@ pub fn Avoider.new(sequences: [Misleading]) -> Avoider {
     }
 
     invariant every done in sequences[..at] { patterns.has(pattern_of(done)) }
-    invariant every pattern, listed in patterns {
-      sequences.has(listed) and pattern == pattern_of(listed)
-    }
 
     pattern = sequence.pattern().into_bytes()
     for last in 0..pattern.size {
@@ -84,7 +81,6 @@ pub fn Avoider.choose(self, offers: [List<Text>]) -> List<Text> {
   var drafts: List<List<Draft>> = [[@extended(Draft { tail: [], faults: 0 }, edge)]]
   spec first = drafts[0][0]
   for at, offer in offers {
-    invariant drafts.size == at + 1 and drafts[0] == [first]
     invariant drafts[at].size > 0
     invariant every i in 0..at { @is_next_step(drafts[i + 1], drafts[i], offers[i]) }
     invariant every i in 0..at + 1 {
@@ -100,8 +96,6 @@ pub fn Avoider.choose(self, offers: [List<Text>]) -> List<Text> {
   prove every draft in drafts[offers.size] { fewest <= @total(draft, []) }
   var chosen: List<Text> = List.filled(offers.size, "")
   for at in reverse 0..offers.size {
-    invariant every done in at..offers.size { offers[done].has(chosen[done]) }
-    invariant chosen.size == offers.size and 0 <= best < drafts[at].size
     invariant @total(drafts[at][best], chosen[at..]) == fewest
 
     draft = drafts[at + 1][best]

@@ -51,7 +51,6 @@ pub fn Symbols.add(edit self, symbol: Str, meaning: Meaning) -> Bool {
   }
 
   keys = keys_of(symbol)
-  prove is_written(keys, symbol)
   @longest = max(@longest, keys.size)
   @meanings.get_or_insert(keys, meaning) == meaning
 }

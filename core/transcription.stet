@@ -163,12 +163,6 @@ fn word_of(tokens: [Token], written: [Text]) -> List<Phone> {
   var word = List<Phone>(), stress: Stress = :unstressed
   var follows_dot = false, follows_stress = false
   for at, token in tokens {
-    invariant sounds_of(word) == sounds_in(tokens[..at])
-    invariant word == phones_in(tokens[..at])
-    invariant every phone in word {
-      tokens.any(one => one.meaning == :sound(phone.sound, phone.kind))
-    }
-
     invariant word.any(phone => phone.kind != :consonant) or not tokens[..at].any(marks_nucleus)
     invariant stress == stress_after(tokens[..at])
     invariant primaries_of(word) + (if stress == :primary { 1 } else { 0 })

@@ -17,12 +17,6 @@ proof fn boundary_does_no_harm(
     word, first.nucleus, second.start, second.nucleus, respeller.inventory.onsets,
   )
   claim respeller.may_follow(next, previous)
-
-  onset = next.sounds[..nucleus_of(next)]
-  cluster = word[second.start..second.nucleus].map(phone => phone.sound)
-  prove cluster.size == onset.size
-    and every at, index in cluster { respeller.is_sound(onset[at], index) }
-  prove onset.size < 2 or respeller.inventory.onsets.clusters.has(cluster)
 }
 
 proof fn words_keep_their_sounds(

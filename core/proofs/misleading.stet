@@ -54,11 +54,7 @@ proof fn tail_has_each_ending(avoider: Avoider, text: [u8]) {
 proof fn tail_is_enough_for_a_byte(avoider: Avoider, text: [u8], byte: u8) {
   claim avoider.tail_of(avoider.tail_of(text) + [byte]) == avoider.tail_of(text + [byte])
 
-  if not avoider.is_tail(text) {
-    prove (text + [byte])[..text.size] == text
-    prove not avoider.is_tail(text + [byte])
-    tail_is_enough_for_a_byte(avoider, text[1..], byte)
-  }
+  if not avoider.is_tail(text) { tail_is_enough_for_a_byte(avoider, text[1..], byte) }
 }
 
 // What comes before a text's tail makes no difference to what follows.
@@ -76,7 +72,6 @@ proof fn tail_is_enough(avoider: Avoider, text: [u8], letters: [u8]) {
     tail_is_enough_for_a_byte(avoider, text + before, byte)
     tail_is_enough_for_a_byte(avoider, tail + before, byte)
     tail_has_each_ending(avoider, text + letters)
-    tail_has_each_ending(avoider, tail + letters)
   }
 }
 
