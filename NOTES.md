@@ -5,6 +5,8 @@
 - **Are the allowed clusters those that begin a syllable, or also those that end one?** We take them to be those that begin one. They only decide where to divide, so a word may begin or end with any consonants, as names often do.
 - **Does a stressed short vowel keep its consonant when the transcription divides the word otherwise?** We say yes, for secondary stress too: /ˈhæ.pi/ is HAP-ee, and /ˌtæˈtuː/ is tat-OO.
 - **Is secondary stress in capitals, or a word of one syllable with no stress mark?** We say no. Only a marked primary stress is.
+- **Should consonants between a dot and a stress mark be refused, as those between two dots are?** We say no. The later mark is the break, so /əˈt.ə/ is uht-UH.
+- **If the table lists `/`, `[` or `]` as a symbol, is a pair around the whole text still just brackets?** We say yes. To begin and end with such a sound, put another pair around it.
 
 ## What must always hold
 1. Every sound that I wrote is in the respelling once, and in order.
@@ -16,11 +18,11 @@
 7. The key explains every spelling that's used, and no others.
 
 ## Other rules
-- A dot, or a stress mark before a consonant, is where a syllable begins, unless rule 3 moves that later. A stress mark right before a vowel marks no break.
+- A dot, or a stress mark before a consonant, is where a syllable begins, unless rule 2 or 3 moves that, or a later mark comes before the same vowel. A stress mark right before a vowel marks no break.
 - A stressed short vowel stays open if a vowel, a syllabic consonant or the word's end follows it. It never takes a consonant from the next word.
 - A word with two primary stresses has two syllables in capitals.
 - The longest symbol is read first, unless a shorter one leaves fewer letters unknown. A dot keeps two symbols apart, in a cluster too.
 - A letter with a diacritic or a tie bar is unknown unless the table lists it in that form. So are a length mark, a hyphen and parentheses. How an accent is encoded doesn't matter.
 - Misleading sequences are looked for within each syllable, before it's put in capitals. A hyphen breaks one up.
 - If every way to spell a syllable misleads, one with the fewest occurrences is used. Among equals, earlier sounds keep their earlier spellings. A word is never divided differently to avoid a sequence.
-- A respelling's key is in order of first use. Two sounds with the same spelling get a line each.
+- A respelling's key is in order of first use. Two sounds with the same spelling get a line each, and a combined key has them in order of their symbols.
