@@ -163,6 +163,8 @@ fn word_of(tokens: [Token], written: [Text]) -> List<Phone> {
   var word = List<Phone>(), stress: Stress = :unstressed
   var follows_dot = false, follows_stress = false
   for at, token in tokens {
+    // The word has the phones so far, and the other variables hold the marks that are waiting.
+    invariant word == phones_in(tokens[..at])
     invariant word.any(phone => phone.kind != :consonant) or not tokens[..at].any(marks_nucleus)
     invariant stress == stress_after(tokens[..at])
     invariant primaries_of(word) + (if stress == :primary { 1 } else { 0 })
