@@ -29,9 +29,13 @@ test "only a marked primary stress is in capitals" {
   expect respelled("ˈfɪfˈtyn").text == "FIF-TÜN"
 }
 
-test "of a dot and a stress mark with only consonants between them, the later is the break" {
-  expect respelled("əˈt.ə").text == "uht-UH"
-  expect respelled("ə.kˈtə").text == "uhk-TUH"
+test "consonants between a dot and a stress mark are refused, as those between two dots are" {
+  word = each("əˈt.ə", "kɪˈtn.ɪk", "ə.kˈtə", "ˈkɪt.nˌhɛt")
+  expect respelled(word) fails TranscriptionError.no_vowel(_)
+}
+
+test "a stress mark may follow a syllable's first consonants, or a word's" {
+  expect respelled("ə.tˈə").text == "uh-TUH"
   expect respelled("kˈtə").text == "KTUH"
 }
 
