@@ -286,7 +286,20 @@ pub spec fn is_well_formed(tokens: [Token]) -> Bool {
 }
 
 spec fn is_valid_word(tokens: [Token]) -> Bool {
-  has_nuclei(tokens) and has_nucleus_for_each_stress(tokens)
+  has_nuclei(tokens)
+    and has_nucleus_for_each_stress(tokens)
+    and has_nucleus_between_breaks(phones_in(tokens))
+}
+
+// Between any two places where the writer began a syllable, there's a nucleus.
+spec fn has_nucleus_between_breaks(word: [Phone]) -> Bool {
+  every later in 0..word.size {
+    every first in 0..later {
+      if word[first].follows_break and word[later].follows_break {
+        any at in first..later { word[at].kind != :consonant }
+      }
+    }
+  }
 }
 
 // The word has a nucleus, and so has each part between dots that has any sound.
