@@ -5,7 +5,7 @@
 - **Are the allowed clusters those that begin a syllable, or also those that end one?** We take them to be those that begin one. They only decide where to divide, so a word may begin or end with any consonants, as names often do.
 - **Does a stressed short vowel keep its consonant when the transcription divides the word otherwise?** We say yes, for secondary stress too: /ˈhæ.pi/ is HAP-ee, and /ˌtæˈtuː/ is tat-OO.
 - **Is secondary stress in capitals, or a word of one syllable with no stress mark?** We say no. Only a marked primary stress is.
-- **Should consonants between a dot and a stress mark be refused, as those between two dots are?** We say no. The later mark is the break, so /əˈt.ə/ is uht-UH.
+- **Should consonants before a word's first stress mark be refused, as those before its first dot are?** We say no, since some sources write /sˈtɒp/. So /mˈbɛki/ is MBEK-ee, and needs m̩ to keep its first syllable.
 - **If the table lists `/`, `[` or `]` as a symbol, is a pair around the whole text still just brackets?** We say yes. To begin and end with such a sound, put another pair around it.
 
 ## What must always hold
@@ -18,7 +18,7 @@
 7. The key explains every spelling that's used, and no others.
 
 ## Other rules
-- A dot, or a stress mark before a consonant, is where a syllable begins, unless rule 2 or 3 moves that, or a later mark comes before the same vowel. A stress mark right before a vowel marks no break.
+- A dot, or a stress mark before a consonant, is where a syllable begins, unless rule 2 or 3 moves that. A stress mark right before a vowel marks no break.
 - A stressed short vowel stays open if a vowel, a syllabic consonant or the word's end follows it. It never takes a consonant from the next word.
 - A word with two primary stresses has two syllables in capitals.
 - The longest symbol is read first, unless a shorter one leaves fewer letters unknown. A dot keeps two symbols apart, in a cluster too.

@@ -192,16 +192,38 @@ fn word_of(tokens: [Token], written: [Text]) -> List<Phone> {
     }
   }
 
+  if lacks_nucleus_between_breaks(word) {
+    fail TranscriptionError.no_vowel(excerpt(tokens, written))
+  }
+
   word
 }
 
-// Whether the word has no nucleus, or has consonants between breaks with no nucleus among them.
+// Whether the word has no nucleus, or has a part between dots that is only consonants.
 // Joining those to a neighbor would lose a syllable that the writer meant.
 fn lacks_nucleus(tokens: [Token]) -> Bool {
   claim result == not has_nuclei(tokens)
 
   parts = tokens.split_where(token => token.meaning == :syllable_break)
   not tokens.any(is_nucleus) or parts.any(part => part.any(is_sound) and not part.any(is_nucleus))
+}
+
+// A stress mark before a consonant is a break too, so "ˈbʌt.nˌhoʊl" would lose a syllable as well.
+fn lacks_nucleus_between_breaks(word: [Phone]) -> Bool {
+  claim result == not has_nucleus_between_breaks(word)
+
+  var is_waiting = false  // There has been a break since the last nucleus.
+  for at, phone in word {
+    invariant has_nucleus_between_breaks(word[..at])
+    invariant is_waiting == any first in 0..at {
+      word[first].follows_break and every i in first..at { word[i].kind == :consonant }
+    }
+
+    if phone.follows_break and is_waiting { return true }
+    is_waiting = (is_waiting or phone.follows_break) and not phone.kind.is_nucleus()
+  }
+
+  false
 }
 
 fn has_stray_stress(tokens: [Token]) -> Bool {

@@ -117,6 +117,19 @@ fn check_marks(word: Str, symbols: [Text]) {
     next = symbols[at + 1..].first_where(one => is_nucleus(one) or stress_of(one) != :unstressed)
     if not (next is some(one) and is_nucleus(one)) { fail TranscriptionError.stray_stress(word) }
   }
+
+  // What runs from one break to the next can't be just consonants.
+  breaks = List.filled_by(symbols.size, at => at).filter(at => is_break(symbols, at))
+  for index in 1..breaks.size {
+    between = symbols[breaks[index - 1]..breaks[index]]
+    if between.any(one => kind_of(one) == :consonant) and not between.any(one => is_nucleus(one)) {
+      fail TranscriptionError.no_vowel(word)
+    }
+  }
+}
+
+fn is_break(symbols: [Text], at: Int) -> Bool {
+  is_dot(symbols[at]) or (stress_of(symbols[at]) != :unstressed and not is_nucleus(symbols[at + 1]))
 }
 
 type Parts { onset: List<Text> = [], nucleus: Text = "", coda: List<Text> = [], stress: Stress }
@@ -124,12 +137,10 @@ type Parts { onset: List<Text> = [], nucleus: Text = "", coda: List<Text> = [], 
 fn divided(symbols: [Text], scheme: Scheme) -> List<Parts> {
   var parts = List<Parts>(), next = Parts { stress: :unstressed }
   for at, symbol in symbols {
-    is_stress = stress_of(symbol) != :unstressed
-    if is_stress { next.stress = stress_of(symbol) }
+    if stress_of(symbol) != :unstressed { next.stress = stress_of(symbol) }
 
     // Whatever comes before a break stays with the last syllable.
-    is_break = is_dot(symbol) or (is_stress and not is_nucleus(symbols[at + 1]))
-    if is_break and not parts.is_empty() {
+    if is_break(symbols, at) and not parts.is_empty() {
       parts[parts.size - 1].coda.append(replace(edit next.onset, []))
     }
 
