@@ -31,6 +31,11 @@ test "spellings that would be said wrongly are avoided" {
   expect said("ˈwɪnd ˈpʌt ˈluːk ˈbaʊ ˈbaʊl ˈwɔːrm") == "WIHND PUHT LOOHK BOU BOUL WAWRM"
 }
 
+test "a respelling isn't another word that's said differently" {
+  expect said("ˈluːks ˈpʌts ˈwɪndz ˈblaʊz") == "LOOHKS PUHTS WIHNDZ BLOUZ"
+  expect said("ˈstuːd ˈsaʊər ˈmaʊntɪn ˈdʊər") == "STOOHD SOU-er MOUN-tin DOOHR"
+}
+
 // The tests below go through the whole scheme, so that no line of it can change unseen.
 
 // A sound's symbols, a word with a gap for any of them, that word's respelling, and the sound's
