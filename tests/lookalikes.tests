@@ -1,0 +1,54 @@
+// Checks the English scheme against words that a reader knows, and not against its own list.
+
+import respell { Respeller, Scheme }
+
+// A reader who meets one of these may say the word, and not what the key says of its letters.
+const lookalikes = """
+  book hook look nook rook shook took brook foot soot good hood stood wood wool
+  blood flood door floor put push bush puss pul bul ful
+  bind find hind kind mind rind wind blind grind child mild wild pint
+  bow bowl low blow flow glow slow mow row grow throw show snow sow stow tow
+  own blown flown grown mown shown sown thrown host most post
+  war ward warm warn warp wart swarm word worm worth
+  """
+
+// Lists every run of sounds that the scheme has spellings to write with these letters.
+fn transcriptions_of(letters: Str, scheme: Scheme) -> List<Text> {
+  max_depth 10
+
+  if letters.is_empty() { return [""] }
+  var found = List<Text>()
+  for sound in scheme.sounds {
+    for spelling in sound.spellings {
+      rest = letters.strip_prefix(spelling.letters) else continue
+      found.append(transcriptions_of(rest, scheme).map(later => sound.symbols[0] + later))
+    }
+  }
+
+  found
+}
+
+// A plural ending, as it's respelled. After a hiss it's a syllable of its own.
+fn with_ending(word: Str) -> Text {
+  if word.ends_with("s") or word.ends_with("sh") { return word }
+  if ["p", "t", "k", "th"].any(last => word.ends_with(last)) { "{word}s" } else { "{word}z" }
+}
+
+test "no sounds are respelled as a word that's said differently, or as its plural" {
+  scheme = respell.english()
+  respeller = Respeller(scheme)
+  var written = List<Text>()
+  for word in lookalikes.words() {
+    for letters in ["{word}", with_ending(word)] {
+      transcriptions = transcriptions_of(letters, scheme)
+      expect not transcriptions.is_empty()
+      for transcription in transcriptions {
+        // Some of the runs have no vowel, since y is a consonant too.
+        respelling = respeller.respell(transcription) catch :no_vowel(_) { continue }
+        if respelling.text == letters { written.push(letters) }
+      }
+    }
+  }
+
+  expect written == []
+}
