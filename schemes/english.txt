@@ -53,7 +53,7 @@ vowel ɑːr ɑːɹ ɑr ɑɹ               | ar ahr      | ar in far
 vowel ɔːr ɔːɹ ɔr ɔɹ               | or awr      | or in fork
 vowel ɛː ɛə eə ɛər ɛəɹ eər eəɹ    | air         | air in hair
 vowel ɪər ɪəɹ                     | eer         | eer in deer
-vowel ʊər ʊəɹ                     | oor         | our in tour
+vowel ʊər ʊəɹ                     | oor oohr    | our in tour
 
 syllabic_consonant l̩ ɫ̩ | uhl | le in bottle
 syllabic_consonant m̩   | uhm | m in rhythm
@@ -68,9 +68,15 @@ coda_only ŋ
 misleading ge gi gy
 # An s that would be read as z.
 misleading as:end es:end is:end os:end us:end ys:end ws:end hs:end ls:end ms:end ns:end rs:end
-# A vowel that would be read as in kind, put, book, snow, war or word.
-misleading ind:end ild:end pint:whole yy
-misleading put:whole pul:whole bul:whole ful:whole push:whole bush:whole puss:whole
-misleading ook:end foot:whole soot:whole good:whole hood:whole wood:whole
-misleading bow:whole bowl:whole low:end mow:whole row:end show:whole tow:end own:whole
+# A vowel that would be read as in kind, put, book, blood, door, snow, most, war or word. A plural
+# misleads as much as its singular does.
+misleading ind ild pint:start yy
+misleading put:start pul:whole pulz:whole bul:whole bulz:whole ful:whole fulz:whole
+misleading push:whole bush:whole puss:whole
+misleading ook foot:start soot:whole soots:start good:start hood:start stood:start wood:start
+misleading wool:start blood:start flood:start door:start floor:start
+misleading bow:whole bowz:whole bowl:start low:end lowz:end mow:whole mowz:whole row:end rowz:end
+misleading show:whole showz:whole snow:whole snowz:whole sow:whole sowz:whole tow:end towz:end
+misleading own:start blown:start flown:start grown:start mown:start shown:start sown:start
+misleading thrown:start host:start most:start post:start
 misleading war wor

@@ -161,6 +161,7 @@ test "just these sounds have a choice of spellings" {
     "ow:anywhere ou:anywhere",
     "ar:anywhere ahr:anywhere",
     "or:anywhere awr:anywhere",
+    "oor:anywhere oohr:anywhere",
   ]
 }
 
@@ -208,31 +209,61 @@ const traps: List<(Text, Text, Text)> = [
   ("ms:end", "ˈɡlɪms", "GLIMSS"),
   ("ns:end", "ˈfɛns", "FENSS"),
   ("rs:end", "ˈhɔːrs", "HORSS"),
-  ("ind:end", "ˈwɪnd", "WIHND"),
-  ("ild:end", "ˈbɪld", "BIHLD"),
-  ("pint:whole", "ˈpɪnt", "PIHNT"),
+  ("ind", "ˈwɪnd", "WIHND"),
+  ("ild", "ˈbɪld", "BIHLD"),
+  ("pint:start", "ˈpɪnt", "PIHNT"),
   ("yy", "ˈjaɪ", "YIGH"),
-  ("put:whole", "ˈpʌt", "PUHT"),
+  ("put:start", "ˈpʌt", "PUHT"),
   ("pul:whole", "ˈpʌlsɪŋ", "PUHL-sing"),
+  ("pulz:whole", "ˈpʌlz", "PUHLZ"),
   ("bul:whole", "ˈbʌlki", "BUHL-kee"),
+  ("bulz:whole", "ˈbʌlz", "BUHLZ"),
   ("ful:whole", "ˈfʌlmər", "FUHL-mer"),
+  ("fulz:whole", "ˈfʌlz", "FUHLZ"),
   ("push:whole", "ˈpʌʃ", "PUHSH"),
   ("bush:whole", "ˈbʌʃ", "BUHSH"),
   ("puss:whole", "ˈpʌs", "PUHSS"),
-  ("ook:end", "ˈspuːk", "SPOOHK"),
-  ("foot:whole", "ˈfuːt", "FOOHT"),
+  ("ook", "ˈspuːk", "SPOOHK"),
+  ("foot:start", "ˈfuːt", "FOOHT"),
   ("soot:whole", "ˈsuːt", "SOOHT"),
-  ("good:whole", "ˈɡuːd", "GOOHD"),
-  ("hood:whole", "ˈhuːd", "HOOHD"),
-  ("wood:whole", "ˈwuːd", "WOOHD"),
+  ("soots:start", "ˈsuːts", "SOOHTS"),
+  ("good:start", "ˈɡuːd", "GOOHD"),
+  ("hood:start", "ˈhuːd", "HOOHD"),
+  ("stood:start", "ˈstuːd", "STOOHD"),
+  ("wood:start", "ˈwuːd", "WOOHD"),
+  ("wool:start", "ˈwuːl", "WOOHL"),
+  ("blood:start", "ˈbluːd", "BLOOHD"),
+  ("flood:start", "ˈfluːd", "FLOOHD"),
+  ("door:start", "ˈdʊər", "DOOHR"),
+  ("floor:start", "ˈflʊərɪn", "FLOOHR-in"),
   ("bow:whole", "ˈbaʊ", "BOU"),
-  ("bowl:whole", "ˈbaʊl", "BOUL"),
+  ("bowz:whole", "ˈbaʊz", "BOUZ"),
+  ("bowl:start", "ˈbaʊl", "BOUL"),
   ("low:end", "ˈplaʊ", "PLOU"),
+  ("lowz:end", "ˈblaʊz", "BLOUZ"),
   ("mow:whole", "ˈmaʊ", "MOU"),
+  ("mowz:whole", "ˈmaʊz", "MOUZ"),
   ("row:end", "ˈbraʊ", "BROU"),
+  ("rowz:end", "ˈraʊz", "ROUZ"),
   ("show:whole", "ˈʃaʊər", "SHOU-er"),
+  ("showz:whole", "ˈʃaʊz", "SHOUZ"),
+  ("snow:whole", "ˈsnaʊti", "SNOU-tee"),
+  ("snowz:whole", "ˈsnaʊz", "SNOUZ"),
+  ("sow:whole", "ˈsaʊər", "SOU-er"),
+  ("sowz:whole", "ˈsaʊz", "SOUZ"),
   ("tow:end", "ˈtaʊər", "TOU-er"),
-  ("own:whole", "ˈaʊnsɪz", "OUN-siz"),
+  ("towz:end", "ˈtaʊz", "TOUZ"),
+  ("own:start", "ˈaʊnsɪz", "OUN-siz"),
+  ("blown:start", "ˈblaʊnt", "BLOUNT"),
+  ("flown:start", "ˈflaʊndər", "FLOUN-der"),
+  ("grown:start", "ˈɡraʊndɪŋ", "GROUN-ding"),
+  ("mown:start", "ˈmaʊntɪn", "MOUN-tin"),
+  ("shown:start", "ˈʃaʊn", "SHOUN"),
+  ("sown:start", "ˈsaʊndɪŋ", "SOUN-ding"),
+  ("thrown:start", "ˈθraʊn", "THROUN"),
+  ("host:start", "ˈhɒst", "HOSST"),
+  ("most:start", "ˈmɒst", "MOSST"),
+  ("post:start", "ˈpɒst", "POSST"),
   ("war", "ˈkwɑːrk", "KWAHRK"),
   ("wor", "ˈswɔːrm", "SWAWRM"),
 ]
