@@ -19,6 +19,11 @@ test "names" {
   expect said("/ˈsɜːrʃə ˈroʊnən/") == "SUR-shuh ROH-nuhn"
 }
 
+test "the vowel of time is one syllable as Oxford's dictionaries write it" {
+  expect said("/ˈtʌɪm/") == "TIGHM"
+  expect said("/ˈpʌɪlət/") == "PY-luht"
+}
+
 test "a sound's spelling follows its position" {
   expect said("ˈaɪlənd ˈpaɪlət ˈnaɪt") == "EYE-luhnd PY-luht NIGHT"
   expect said("ˈkɪtʃɪn ˈtiːtʃər") == "KITCH-in TEE-cher"
