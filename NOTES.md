@@ -7,6 +7,7 @@
 - **Is secondary stress in capitals, or a word of one syllable with no stress mark?** We say no. Only a marked primary stress is.
 - **Should consonants before a word's first stress mark be refused, as those before its first dot are?** We say no, since some sources write /sˈtɒp/. So /mˈbɛki/ is MBEK-ee, and needs m̩ to keep its first syllable.
 - **If the table lists `/`, `[` or `]` as a symbol, is a pair around the whole text still just brackets?** We say yes. To begin and end with such a sound, put another pair around it.
+- **Should the English scheme read British ɪə and ʊə as one vowel each?** We say no, since it would take the ə of /ˈreɪdɪəʊ/ and put an r in /ˈɪndɪə/. But that gives beard, /ˈbɪəd/, a second syllable: BIH-uhd. So do diphthongs that it doesn't list, such as ai and ɑɪ.
 
 ## What must always hold
 1. Every sound that I wrote is in the respelling once, and in order.

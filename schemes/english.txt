@@ -41,14 +41,14 @@ vowel ɔː ɔ          | aw                        | aw in law
 vowel iː i          | ee                        | ee in see
 vowel uː u          | oo ooh                    | oo in moon
 vowel eɪ            | ay                        | ay in day
-vowel aɪ            | eye:syllable_start y:open igh | i in time
+vowel aɪ ʌɪ         | eye:syllable_start y:open igh | i in time
 vowel ɔɪ            | oy                        | oy in boy
 vowel oʊ əʊ         | oh                        | o in go
 vowel aʊ            | ow ou                     | ow in cow
 
 # Vowels with r. A bare ɪə or ʊə is left as two vowels, or it would take the ə of /ˈreɪdɪəʊ/.
 vowel ər əɹ ɚ                     | er          | er in letter
-vowel ɜː ɜːr ɜːɹ ɜr ɜɹ ɝ ɝː       | ur          | ur in fur
+vowel ɜː ɜːr ɜːɹ ɜr ɜɹ ɝ ɝː əː    | ur          | ur in fur
 vowel ɑːr ɑːɹ ɑr ɑɹ               | ar ahr      | ar in far
 vowel ɔːr ɔːɹ ɔr ɔɹ               | or awr      | or in fork
 vowel ɛː ɛə eə ɛər ɛəɹ eər eəɹ    | air         | air in hair

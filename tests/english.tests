@@ -93,12 +93,12 @@ const vowels: List<Sample> = [
   ("iː i", "ˈs_lɪŋ", "SEE-ling", "ee: ee in see"),
   ("uː u", "ˈm_ni", "MOO-nee", "oo: oo in moon"),
   ("eɪ", "ˈd_li", "DAY-lee", "ay: ay in day"),
-  ("aɪ", "ˈt_mz", "TIGHMZ", "igh: i in time"),
+  ("aɪ ʌɪ", "ˈt_mz", "TIGHMZ", "igh: i in time"),
   ("ɔɪ", "ˈb_lər", "BOY-ler", "oy: oy in boy"),
   ("oʊ əʊ", "ˈɡ_li", "GOH-lee", "oh: o in go"),
   ("aʊ", "ˈk_bɔɪ", "KOW-boy", "ow: ow in cow"),
   ("ər əɹ ɚ", "ˈlɛt_", "LET-er", "er: er in letter"),
-  ("ɜː ɜːr ɜːɹ ɜr ɜɹ ɝ ɝː", "ˈf_ðər", "FUR-dher", "ur: ur in fur"),
+  ("ɜː ɜːr ɜːɹ ɜr ɜɹ ɝ ɝː əː", "ˈf_ðər", "FUR-dher", "ur: ur in fur"),
   ("ɑːr ɑːɹ ɑr ɑɹ", "ˈf_mər", "FAR-mer", "ar: ar in far"),
   ("ɔːr ɔːɹ ɔr ɔɹ", "ˈf_ti", "FOR-tee", "or: or in fork"),
   ("ɛː ɛə eə ɛər ɛəɹ eər eəɹ", "ˈh_pɪn", "HAIR-pin", "air: air in hair"),
