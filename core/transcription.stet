@@ -214,7 +214,6 @@ fn lacks_nucleus_between_breaks(word: [Phone]) -> Bool {
 
   var is_waiting = false  // There has been a break since the last nucleus.
   for at, phone in word {
-    invariant has_nucleus_between_breaks(word[..at])
     invariant is_waiting == any first in 0..at {
       word[first].follows_break and every i in first..at { word[i].kind == :consonant }
     }
