@@ -27,9 +27,8 @@ const keywords: List<(Text, Text)> = [
   ("stɑːt stɑːt stɑrt", "staht staht start"),
   ("nɔːθ nɔːθ nɔrθ", "nawth nawth north"),
   ("fɔːs fɔːs fɔrs", "fawss fawss forss"),
-  // With no r, these two are read as two vowels. NOTES.md asks whether they should be.
-  ("nɪər nɪə nɪr", "neer nih-uh nirr"),
-  ("kjʊər kjʊə kjʊr", "kyoor kyuu-uh kyuurr"),
+  ("nɪər nɪə nɪr", "neer neer nirr"),
+  ("kjʊər kjʊə kjʊr", "kyoor kyoor kyuurr"),
 ]
 
 test "each vowel is read, however a dictionary writes it" {

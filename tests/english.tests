@@ -24,6 +24,20 @@ test "the vowel of time is one syllable as Oxford's dictionaries write it" {
   expect said("/ˈpʌɪlət/") == "PY-luht"
 }
 
+test "British ɪə and ʊə are one vowel if they're stressed, or are all the vowels of a word" {
+  beard = Respeller(respell.english()).respell(each("/ˈbɪəd/", "/bˈɪəd/"))
+  expect beard.text == "BEERD" and beard.words[0].size == 1
+  expect beard.key.map(entry => "{entry}") == ["b: b in bed", "eer: eer in deer", "d: d in dog"]
+  expect said("/bɪəd/") == "beerd"
+  expect said("/ˈkɪə ˈstɑːmə/") == "KEER STAH-muh"
+  expect said("/ˈpɪəs ˈtʊə ˈʃeɪkˌspɪə/") == "PEERSS TOOR SHAYK-speer"
+}
+
+test "otherwise they stay two vowels, and other vowels keep their ɪ and ə" {
+  expect said("/ˈɪndɪə ˈʃeɪkspɪə ˈɪ.ən/") == "IN-dih-uh SHAYK-spih-uh IH-uhn"
+  expect said("/ˈreɪdɪəʊ ˈlɪəʊ ˈfaɪə/") == "RAY-dih-oh LIH-oh FY-uh"
+}
+
 test "a sound's spelling follows its position" {
   expect said("ˈaɪlənd ˈpaɪlət ˈnaɪt") == "EYE-luhnd PY-luht NIGHT"
   expect said("ˈkɪtʃɪn ˈtiːtʃər") == "KITCH-in TEE-cher"
