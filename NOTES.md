@@ -7,13 +7,12 @@
 - **Is secondary stress in capitals, or a word of one syllable with no stress mark?** We say no. Only a marked primary stress is.
 - **Should consonants before a word's first stress mark be refused, as those before its first dot are?** We say no, since some sources write /sˈtɒp/. So /mˈbɛki/ is MBEK-ee, and needs m̩ to keep its first syllable.
 - **If the table lists `/`, `[` or `]` as a symbol, is a pair around the whole text still just brackets?** We say yes. So two such sounds there are dropped with no warning, unless you put another pair around them.
-- **Should the English scheme read British ɪə and ʊə as one vowel each?** We say no, since it would take the ə of /ˈreɪdɪəʊ/ and put an r in /ˈɪndɪə/. But that gives beard, /ˈbɪəd/, a second syllable: BIH-uhd. A diphthong that it doesn't list, such as ai or ɑɪ, is split too.
 - **Should the English scheme have more spellings, for words that it can't yet spell safely?** We've added none. With one spelling each for æ and ɒ, Botham is BOTH-uhm and off is OF. Either one also runs into an h, w or j after it, so /rɪˈɒhə/ is rih-OH-uh and /ˈmæjə/ is MAY-uh. Nothing warns of these. Doubled letters or an apostrophe would mend them, but look odder.
 - **Should a spelling be refused if its capitals are another's?** We say no. So in a stressed syllable, ı and i are both I, and ß is SS.
 
 ## What must always hold
-1. Every sound that I wrote is in the respelling once, and in order.
-2. Each syllable holds exactly one vowel or syllabic consonant.
+1. Every sound that I wrote is in the respelling once, and in order. A pair of vowels that my scheme reads as one is one sound.
+2. Each syllable holds exactly one vowel or syllabic consonant, and a dot between two vowels keeps them apart.
 3. A stressed short vowel keeps the consonant after it, and no division makes a cluster that I didn't allow begin a syllable.
 4. Each sound gets one of my spellings for its position, and I never see a misleading sequence that those spellings could have avoided.
 5. A symbol that isn't in my table is reported, and never skipped.
@@ -25,6 +24,7 @@
 - A stressed short vowel stays open if a vowel, a syllabic consonant or the word's end follows it. It never takes a consonant from the next word.
 - A word with two primary stresses has two syllables in capitals.
 - The longest symbol is read first, unless a shorter one leaves fewer letters unknown. A dot keeps two symbols apart, in a cluster too.
+- Vowels are paired after the symbols are found, so the ɪ of aɪ and the ə of əʊ are never in a pair. A pair is of sounds, whichever of their symbols were written, and a syllabic consonant can't be in one. The vowel that it becomes isn't paired again.
 - A letter with a diacritic or a tie bar is unknown unless the table lists it in that form. So are a length mark, a hyphen and parentheses. How an accent is encoded doesn't matter.
 - Misleading sequences are looked for within each syllable, before it's put in capitals. A hyphen breaks one up.
 - If every way to spell a syllable misleads, one with the fewest occurrences is used. Among equals, earlier sounds keep their earlier spellings. A word is never divided differently to avoid a sequence.

@@ -15,6 +15,7 @@ import ./core/transcription
 
 pub type Scheme = scheme.Scheme
 pub type Sound = scheme.Sound
+pub type VowelPair = scheme.VowelPair
 pub type Kind = phones.Kind
 pub type Stress = phones.Stress
 pub type Spelling = positions.Spelling
@@ -92,7 +93,8 @@ pub fn Respeller.respell(self, text: Str) -> Respelling fails TranscriptionError
     is_key_for(result.key, result.words.flat_map(word => sounds_of(word)))
   }
 
-  phones = transcription.read_words(text, @inventory.symbols)
+  phones =
+    transcription.read_words(text, @inventory.symbols).map(word => @inventory.pairs.join(word))
   prove every word in phones {
     every phone in word { @inventory.has_sound(phone.sound, phone.kind) }
   }

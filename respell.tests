@@ -46,6 +46,23 @@ test "slashes around the whole text are never sounds, even if the table lists on
   expect respeller.respell("/ə").text == "tskuh"
 }
 
+test "a scheme of one's own may pair two vowels" {
+  scheme = """
+    consonant  t   | t  | t in tie
+    vowel      i   | ee | ee in see
+    vowel      a   | ah | a in spa
+    vowel      i͡a  | ya | ya in yard
+    vowel_pair i a | i͡a
+    """
+  respeller = Respeller(Scheme.parse(scheme))
+  expect respeller.respell("/ˈtiata tia ˈtatia ˈti.a/").text == "TYA-tah tya TAH-tee-ah TEE-ah"
+}
+
+test "the vowel that a pair becomes isn't paired again" {
+  respeller = Respeller(Scheme.parse("{small_scheme}\nvowel_pair ɪ ə | y\nvowel_pair y ə | ɛ"))
+  expect respeller.respell("ˈɪəə ˈyə").text == "Ü-uh E"
+}
+
 test "a spelling suits its position" { expect respelled("kɪˈnɛtɪk").text == "kih-NET-ik" }
 
 test "a misleading sequence is avoided, or else named" {

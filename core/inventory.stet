@@ -3,6 +3,7 @@
 
 import unicode
 import ./misleading { Avoider, Misleading }
+import ./pairs { Pairs }
 import ./phones { Kind }
 import ./positions { Position, is_complete }
 import ./scheme { Scheme, Sound }
@@ -12,6 +13,7 @@ import ./symbols { Meaning, Symbols, is_written, keys_of }
 pub type Inventory {
   pub readonly sounds: List<Sound>,
   pub readonly symbols: Symbols,
+  pub readonly pairs: Pairs,
   pub readonly onsets: Onsets,
   pub readonly avoider: Avoider,
 }
@@ -37,6 +39,7 @@ pub type SchemeError =
   | incomplete_spellings(Text)
   | invalid_cluster(Text)
   | not_a_consonant(Text)
+  | not_a_vowel(Text)
 
 pub SchemeError is Shown {
   fn text(self) -> Text {
@@ -51,6 +54,7 @@ pub SchemeError is Shown {
       :incomplete_spellings(symbol) => "“{symbol}” has no spelling for some positions"
       :invalid_cluster(cluster) => "“{cluster}” isn't consonants that may begin a syllable"
       :not_a_consonant(symbol) => "“{symbol}” isn't one of the table's consonants"
+      :not_a_vowel(symbol) => "“{symbol}” isn't one of the table's vowels"
     }
   }
 }
@@ -63,7 +67,8 @@ pub fn Inventory.new(scheme: Scheme) -> Inventory {
   onsets = onsets_of(scheme, symbols)
   sequences =
     scheme.misleading.map(one => Misleading { ..one, letters: checked_letters(one.letters) })
-  Inventory { sounds, symbols, onsets, avoider: Avoider(sequences) }
+  pairs = pairs_of(scheme, symbols)
+  Inventory { sounds, symbols, pairs, onsets, avoider: Avoider(sequences) }
 }
 
 fn checked_sound(take sound: Sound) -> Sound {
@@ -177,6 +182,27 @@ fn consonants_in(text: Str, symbols: Symbols) -> List<Size>? {
   }
 
   sounds
+}
+
+fn pairs_of(scheme: Scheme, symbols: Symbols) -> Pairs {
+  var pairs = Pairs {}
+  for pair in scheme.vowel_pairs {
+    (first, _) = vowel_of(pair.first, symbols)
+    (second, _) = vowel_of(pair.second, symbols)
+    joined = vowel_of(pair.joined, symbols)
+    if pairs.vowels.get_or_insert((first, second), joined) != joined {
+      fail SchemeError.duplicate_symbol("{pair.first} {pair.second}")
+    }
+  }
+
+  pairs
+}
+
+fn vowel_of(symbol: Str, symbols: Symbols) -> (Size, Kind) {
+  match symbols.meaning_of(keys_of(symbol)) {
+    some(:sound(sound, kind)) if kind is :vowel | :short_vowel => (sound, kind)
+    else => fail SchemeError.not_a_vowel(symbol)
+  }
 }
 
 pub spec fn Inventory.has_sound(self, index: Int, kind: Kind) -> Bool {

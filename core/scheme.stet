@@ -12,6 +12,10 @@ pub data Sound {
   example: Text,              // What the key says of it, such as "a in about".
 }
 
+// Two vowels that are read as a third, if no mark is between them and either the first is stressed
+// or the word has no other vowel or syllabic consonant. Each is given by one of its symbols.
+pub data VowelPair { first: Text, second: Text, joined: Text }
+
 pub data Scheme {
   sounds: List<Sound>,
   // The groups of consonants that may begin a syllable, in phonetic symbols.
@@ -22,11 +26,12 @@ pub data Scheme {
   primary_stress: List<Text> = ["ˈ"],
   secondary_stress: List<Text> = ["ˌ"],
   syllable_break: List<Text> = ["."],
+  vowel_pairs: List<VowelPair> = [],
 }
 
 pub data ParseError { line_number: Size, problem: LineProblem }
 
-pub type LineProblem = unknown_keyword(Text) | unknown_position(Text) | wrong_columns
+pub type LineProblem = unknown_keyword(Text) | unknown_position(Text) | wrong_columns | wrong_pair
 
 pub ParseError is Shown {
   fn text(self) -> Text {
@@ -34,6 +39,7 @@ pub ParseError is Shown {
       :unknown_keyword(word) => "a line can't begin with “{word}”"
       :unknown_position(name) => "“{name}” isn't a position that this line can have"
       :wrong_columns => "a sound is written as KIND SYMBOLS | SPELLINGS | EXAMPLE"
+      :wrong_pair => "a pair is written as vowel_pair FIRST SECOND | JOINED"
     }
   }
 }
@@ -61,6 +67,7 @@ fn Scheme.add_line(edit self, line: Str) {
     "primary_stress" => @primary_stress.extend(rest)
     "secondary_stress" => @secondary_stress.extend(rest)
     "syllable_break" => @syllable_break.extend(rest)
+    "vowel_pair" => @vowel_pairs.push(parse_pair(rest))
     else => {
       kind = Kind.from_name(keyword) else fail LineProblem.unknown_keyword(keyword)
       @sounds.push(parse_sound(kind, rest))
@@ -77,6 +84,11 @@ fn parse_sound(kind: Kind, words: [Text]) -> Sound {
     spellings: spellings.map(word => parse_spelling(word)),
     example: example.join(" "),
   }
+}
+
+fn parse_pair(words: [Text]) -> VowelPair {
+  [first, second, "|", joined] = words else fail LineProblem.wrong_pair
+  VowelPair { first, second, joined }
 }
 
 fn parse_spelling(word: Str) -> Spelling {

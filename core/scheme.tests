@@ -10,6 +10,7 @@ test "each kind of line is read" {
     primary_stress ' !
     secondary_stress , %
     syllable_break - _
+    vowel_pair ɪ ə | ɪər
     """
 
   expect Scheme.parse(text) == Scheme {
@@ -27,6 +28,7 @@ test "each kind of line is read" {
     primary_stress: ["ˈ", "'", "!"],
     secondary_stress: ["ˌ", ",", "%"],
     syllable_break: [".", "-", "_"],
+    vowel_pairs: [VowelPair { first: "ɪ", second: "ə", joined: "ɪər" }],
   }
 }
 
@@ -60,4 +62,6 @@ test complaint_about {
   "#\nvowl a | ah | spa"   => "line 2: a line can't begin with “vowl”"
   "misleading ge:last"     => "line 1: “last” isn't a position that this line can have"
   "vowel a | ah | spa | x" => "line 1: a sound is written as KIND SYMBOLS | SPELLINGS | EXAMPLE"
+  "vowel_pair ia | e"      => "line 1: a pair is written as vowel_pair FIRST SECOND | JOINED"
+  "vowel_pair i a u e"     => "line 1: a pair is written as vowel_pair FIRST SECOND | JOINED"
 }

@@ -55,6 +55,8 @@ pub fn Symbols.add(edit self, symbol: Str, meaning: Meaning) -> Bool {
   @meanings.get_or_insert(keys, meaning) == meaning
 }
 
+pub fn Symbols.meaning_of(self, keys: [Text]) -> Meaning? { @meanings.get(keys) }
+
 // Takes the longest symbol at each point, unless a shorter one leaves fewer glyphs unknown. So with
 // "a", "ai" and "iː" in the table, "aiː" is read as "a" and "iː".
 pub fn Symbols.scan(self, keys: [Text]) -> List<Token> {
@@ -108,8 +110,6 @@ pub spec fn Symbols.has_read(self, keys: [Text], token: Token) -> Bool {
   token.start < token.end <= keys.size
     and token.meaning == @meanings.get(keys[token.start..token.end])
 }
-
-pub spec fn Symbols.meaning_of(self, keys: [Text]) -> Meaning? { @meanings.get(keys) }
 
 // Whether these glyphs are this symbol.
 pub spec fn is_written(keys: [Text], symbol: Str) -> Bool {

@@ -46,7 +46,7 @@ vowel ɔɪ            | oy                        | oy in boy
 vowel oʊ əʊ         | oh                        | o in go
 vowel aʊ            | ow ou                     | ow in cow
 
-# Vowels with r. A bare ɪə or ʊə is left as two vowels, or it would take the ə of /ˈreɪdɪəʊ/.
+# Vowels with r.
 vowel ər əɹ ɚ                     | er          | er in letter
 vowel ɜː ɜːr ɜːɹ ɜr ɜɹ ɝ ɝː əː    | ur          | ur in fur
 vowel ɑːr ɑːɹ ɑr ɑɹ               | ar ahr      | ar in far
@@ -54,6 +54,10 @@ vowel ɔːr ɔːɹ ɔr ɔɹ               | or awr      | or in fork
 vowel ɛː ɛə eə ɛər ɛəɹ eər eəɹ    | air         | air in hair
 vowel ɪər ɪəɹ                     | eer         | eer in deer
 vowel ʊər ʊəɹ                     | oor oohr    | our in tour
+
+# A bare ɪə or ʊə isn't a symbol, or it would be one vowel in /ˈɪndɪə/ and /ˈreɪdɪəʊ/ too.
+vowel_pair ɪ ə | ɪər
+vowel_pair ʊ ə | ʊər
 
 syllabic_consonant l̩ ɫ̩ | uhl | le in bottle
 syllabic_consonant m̩   | uhm | m in rhythm

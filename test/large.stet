@@ -15,6 +15,9 @@ fn main() {
   word = respeller.respell("ˈɡɪv".repeat(count))
   confirm("{word.text}-" == "GHIV-".repeat(count), "a long word")
 
+  pairs = respeller.respell("ˈtɪətʊə".repeat(count))
+  confirm("{pairs.text}-" == "TEER-tuu-uh-".repeat(count), "a long word of vowel pairs")
+
   syllable = respeller.respell("ˈɪ{"s".repeat(count)}ə")
   confirm(syllable.text == "I{"S".repeat(count - 1)}-suh", "a long syllable")
 

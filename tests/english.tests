@@ -184,6 +184,11 @@ test "just these sounds have a choice of spellings" {
   ]
 }
 
+test "just these vowels are paired" {
+  pairs = respell.english().vowel_pairs.map(pair => "{pair.first} {pair.second} | {pair.joined}")
+  expect pairs == ["ɪ ə | ɪər", "ʊ ə | ʊər"]
+}
+
 test "the marks are just those of the IPA" {
   scheme = respell.english()
   expect scheme.primary_stress + scheme.secondary_stress + scheme.syllable_break == ["ˈ", "ˌ", "."]

@@ -2,11 +2,12 @@
 // model starts from the text, and shares no code with the package.
 
 import respell { Anchor, Kind, Misleading, Position, Respeller, Scheme, Sound, Spelling, Stress }
-import respell { SpelledSound, Syllable, TranscriptionError }
+import respell { SpelledSound, Syllable, TranscriptionError, VowelPair }
 
 // Some symbols overlap: "ts" is one sound, and "aoh" can only be "a" and "oh".
 type Consonant = s | t | q | ts | c
 type Nucleus = a | o | n | ao | oh
+type Vowel = a | o | ao
 type Consonants = List<Consonant> where it.size <= 3
 type Letters = x | y | xy | yx
 
@@ -46,6 +47,7 @@ type Rules {
   clusters: List<Consonants>,
   spellings: List<(Letters, Position)>,
   avoided: Set<(Letters, Anchor)>,
+  pairs: Map<(Vowel, Vowel), Vowel>,
 } where spellings.size <= 3
 
 // The dots keep "t" and "s" apart.
@@ -82,6 +84,14 @@ fn scheme_of(rules: Rules) -> Scheme {
   scheme.clusters = clusters.map(cluster => cluster_of(cluster.map(one => "{one.name}")))
   scheme.misleading =
     rules.avoided.map(((letters, anchor)) => Misleading { letters: letters.name, anchor })
+  for (first, second), joined in rules.pairs {
+    scheme.vowel_pairs.push(VowelPair {
+      first: first.name,
+      second: second.name,
+      joined: joined.name,
+    })
+  }
+
   scheme
 }
 
@@ -130,6 +140,25 @@ fn check_marks(word: Str, symbols: [Text]) {
 
 fn is_break(symbols: [Text], at: Int) -> Bool {
   is_dot(symbols[at]) or (stress_of(symbols[at]) != :unstressed and not is_nucleus(symbols[at + 1]))
+}
+
+// A mark is a symbol here, so two vowels with one between them aren't neighbors.
+fn paired(symbols: [Text], scheme: Scheme) -> List<Text> {
+  var read = copy symbols
+  for at in reverse 1..symbols.size {
+    pair = scheme.vowel_pairs.first_where(
+      one => one.first == symbols[at - 1] and one.second == symbols[at]
+    ) else continue
+    before = symbols[..at - 1]
+    latest = before.last_where(one => is_nucleus(one) or stress_of(one) != :unstressed)
+    is_stressed = latest is some(one) and not is_nucleus(one)
+    if is_stressed or not (before + symbols[at + 1..]).any(one => is_nucleus(one)) {
+      read[at - 1] = pair.joined
+      _ = read.remove(at)
+    }
+  }
+
+  read
 }
 
 type Parts { onset: List<Text> = [], nucleus: Text = "", coda: List<Text> = [], stress: Stress }
@@ -227,7 +256,7 @@ fn modeled(text: Str, scheme: Scheme) -> List<List<Syllable>> {
   text.words().map(word => {
     symbols = symbols_in(word.char_list()) else panic("the tests only write known symbols")
     check_marks(word, symbols)
-    parts = divided(symbols, scheme)
+    parts = divided(paired(symbols, scheme), scheme)
     List.filled_by(parts.size, index => tidied(spelled(parts, index, scheme)))
   })
 }
@@ -313,6 +342,23 @@ test "the respelling and its key agree with the model" (
   compare(rules, words.map(transcribed).join(" "), brackets)
 }
 
+test "every short run of vowels and marks is paired as the model says" {
+  rules = Rules {
+    clusters: [],
+    spellings: [],
+    avoided: Set(),
+    pairs: Map.of_pairs([((Vowel.o, Vowel.o), Vowel.a), ((Vowel.o, Vowel.a), Vowel.o)]),
+  }
+
+  vowel = each("a", "o")
+  marks = ["", "ˈ", "ˌ", ".", "t"]
+  for ending in ["", "a", "o", "to", "ˈoa", "n", " o"] {
+    for first in marks {
+      for second in marks { compare(rules, "{first}o{second}{vowel}{ending}", :bare) }
+    }
+  }
+}
+
 const pieces: List<Text> = ["t", "s", "a", "o", "oh", "ˈ", "%", ".", "-", " "]
 
 type Piece = Size where it < pieces.size
@@ -340,8 +386,10 @@ test "in any jumble of symbols, no sound or unknown symbol is lost" (
   rules: Rules,
   marks: List<Mark>,
 ) {
+  // With no pairs, each sound comes back as itself.
+  scheme = Scheme { ..scheme_of(rules), vowel_pairs: [] }
   unknown = marks.filter(mark => mark is :click | :dental).map(mark => mark.symbol)
-  respelling = Respeller(scheme_of(rules))
+  respelling = Respeller(scheme)
       .respell(marks.map(mark => mark.symbol).join("")) catch respell.TranscriptionError(error) {
     reported: List<Text> = if error is :unknown_symbols(found) {
       found.map(one => one.symbol)
