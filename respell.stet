@@ -7,6 +7,7 @@ part core/promises, proofs/respell
 import unicode
 import ./core/inventory { Inventory }
 import ./core/misleading
+import ./core/pairs
 import ./core/phones { Phone }
 import ./core/positions { Place }
 import ./core/scheme
@@ -71,15 +72,17 @@ pub fn Respeller.respell(self, text: Str) -> Respelling fails TranscriptionError
   // 2^56.
   claim never panics except [transcription.offset_after, misleading.Avoider.extended]
 
-  // Each word is the respelling of the one that was written in its place.
+  // Each word is the respelling of the one that was written in its place, with its pairs joined.
   claim if succeeds {
-    result.words.size == written.size
-      and every at, word in result.words { @respells(word, transcription.phones_in(written[at])) }
+    result.words.size == written.size and every at, word in result.words {
+      @respells(word, @inventory.pairs.joined(transcription.phones_in(written[at]), 0))
+    }
   }
 
-  // Taken together, the words have every sound that was written, once and in order.
+  // Taken together, the words have every sound that was written, once and in order. A pair
+  // that's joined counts as both of its vowels.
   claim if succeeds {
-    @are_sounds(result.words.flat_map(word => sounds_of(word)), transcription.sounds_in(tokens))
+    @has_each_sound(result.words.flat_map(word => sounds_of(word)), transcription.sounds_in(tokens))
   }
 
   // Whatever marks were written, no syllable is one that a reader would stumble on.
@@ -93,14 +96,15 @@ pub fn Respeller.respell(self, text: Str) -> Respelling fails TranscriptionError
     is_key_for(result.key, result.words.flat_map(word => sounds_of(word)))
   }
 
-  phones =
-    transcription.read_words(text, @inventory.symbols).map(word => @inventory.pairs.join(word))
+  unpaired = transcription.read_words(text, @inventory.symbols)
+  phones = unpaired.map(word => @inventory.pairs.join(word))
   prove every word in phones {
     every phone in word { @inventory.has_sound(phone.sound, phone.kind) }
   }
 
   words = phones.map(word => @spell_word(word))
   proof words_keep_their_sounds(self, words, phones)
+  proof pairs_keep_their_sounds(@inventory.pairs, phones, unpaired)
   hyphenated = words.map(word => word.map(syllable => syllable.text()).join("-"))
   sounds = words.flat_map(word => word.flat_map(syllable => syllable.sounds))
   Respelling { text: hyphenated.join(" "), key: key_for(sounds), words }

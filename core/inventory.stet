@@ -6,7 +6,7 @@ import ./misleading { Avoider, Misleading }
 import ./pairs { Pairs }
 import ./phones { Kind }
 import ./positions { Position, is_complete }
-import ./scheme { Scheme, Sound }
+import ./scheme { Scheme, Sound, VowelPair }
 import ./syllables { Onsets }
 import ./symbols { Meaning, Symbols, is_written, keys_of }
 
@@ -25,6 +25,9 @@ pub type Inventory {
     if @symbols.meaning_of(keys) is some(:sound(index, kind)) {
       @sounds.get(index) is some(sound) and sound.kind == kind
     }
+  }
+  claim every _, vowel in @pairs.vowels {
+    vowel.1 != :consonant and @sounds.get(vowel.0) is some(sound) and sound.kind == vowel.1
   }
 
 // A case holds the symbol, letters or cluster at fault. For no_symbol, it's the sound's example.
@@ -185,8 +188,12 @@ fn consonants_in(text: Str, symbols: Symbols) -> List<Size>? {
 }
 
 fn pairs_of(scheme: Scheme, symbols: Symbols) -> Pairs {
+  claim if succeeds { has_pairs(result, scheme.vowel_pairs, symbols) }
+
   var pairs = Pairs {}
-  for pair in scheme.vowel_pairs {
+  for at, pair in scheme.vowel_pairs {
+    invariant has_pairs(pairs, scheme.vowel_pairs[..at], symbols)
+
     (first, _) = vowel_of(pair.first, symbols)
     (second, _) = vowel_of(pair.second, symbols)
     joined = vowel_of(pair.joined, symbols)
@@ -199,6 +206,10 @@ fn pairs_of(scheme: Scheme, symbols: Symbols) -> Pairs {
 }
 
 fn vowel_of(symbol: Str, symbols: Symbols) -> (Size, Kind) {
+  claim if succeeds {
+    is_vowel(symbol, result.0, symbols) and symbols.knows(symbol, :sound(result.0, result.1))
+  }
+
   match symbols.meaning_of(keys_of(symbol)) {
     some(:sound(sound, kind)) if kind is :vowel | :short_vowel => (sound, kind)
     else => fail SchemeError.not_a_vowel(symbol)
@@ -215,6 +226,7 @@ pub spec fn Inventory.follows(self, scheme: Scheme) -> Bool {
     and (every at, sound in @sounds { is_copy_of(sound, scheme.sounds[at]) })
     and knows_all(@symbols, scheme, scheme.sounds.size)
     and knows_only(@symbols, scheme)
+    and has_pairs(@pairs, scheme.vowel_pairs, @symbols)
     and are_onsets_of(@onsets, scheme, @symbols)
     and any sequences: List<Misleading> {
       @avoider.lists(sequences) and are_copies_of(sequences, scheme.misleading)
@@ -284,6 +296,34 @@ spec fn only_gains(symbols: Symbols, before: Symbols, written: [Text], meaning: 
         and symbols.meaning_of(keys) == meaning
         and is_among(keys, written))
   }
+}
+
+// These pairs are joined, and no others.
+spec fn has_pairs(pairs: Pairs, listed: [VowelPair], symbols: Symbols) -> Bool {
+  (every pair in listed {
+    any sounds: (Size, Size) {
+      pairs.vowels.get(sounds) is some(vowel) and is_pair(pair, sounds, vowel, symbols)
+    }
+  })
+    and every sounds, vowel in pairs.vowels {
+      any pair in listed { is_pair(pair, sounds, vowel, symbols) }
+    }
+}
+
+spec fn is_pair(
+  pair: VowelPair,
+  sounds: (Size, Size),
+  vowel: (Size, Kind),
+  symbols: Symbols,
+) -> Bool {
+  is_vowel(pair.first, sounds.0, symbols)
+    and is_vowel(pair.second, sounds.1, symbols)
+    and vowel.1 is :vowel | :short_vowel
+    and symbols.knows(pair.joined, :sound(vowel.0, vowel.1))
+}
+
+spec fn is_vowel(symbol: Str, sound: Size, symbols: Symbols) -> Bool {
+  symbols.knows(symbol, :sound(sound, :vowel)) or symbols.knows(symbol, :sound(sound, :short_vowel))
 }
 
 spec fn are_onsets_of(onsets: Onsets, scheme: Scheme, symbols: Symbols) -> Bool {

@@ -2,16 +2,39 @@
 //
 // This can't be left to the search for symbols, since it depends on the rest of the word.
 
-import ./phones { Kind, Phone }
+import ./phones { Kind, Phone, Stress }
+import ./transcription { sounds_of }
 
 // For the sounds of each pair, the sound and kind of the vowel that they may become.
 pub data Pairs { vowels: Map<(Size, Size), (Size, Kind)> = Map() }
 
 // Returns the word with one vowel in place of each pair that's said as one.
 pub fn Pairs.join(self, word: [Phone]) -> List<Phone> {
+  proved require every _, vowel in @vowels { vowel.1 != :consonant }
+  claim never panics
+  claim result == @joined(word, 0)
+
+  // Whatever is joined, no sound is lost, and nor is a break or a stress.
+  claim @accounts_for(sounds_of(result), sounds_of(word))
+  claim marks_of(result) == marks_of(word)
+
+  // What's returned can be spelled, if the word could.
+  claim every phone in result { word.has(phone) or @makes(phone.sound, phone.kind) }
+  claim if word.any(phone => phone.kind != :consonant) {
+    result.any(phone => phone.kind != :consonant)
+  }
+
   has_two_nuclei = word.count(phone => phone.kind.is_nucleus()) == 2
   var joined = List<Phone>(), at: Size = 0
   while at < word.size {
+    invariant at <= word.size and joined + @joined(word, at) == @joined(word, 0)
+    invariant @accounts_for(sounds_of(joined), sounds_of(word[..at]))
+    invariant marks_of(joined) == marks_of(word[..at])
+    invariant every phone in joined { word.has(phone) or @makes(phone.sound, phone.kind) }
+    invariant if word[..at].any(phone => phone.kind != :consonant) {
+      joined.any(phone => phone.kind != :consonant)
+    }
+
     decreases word.size - at
 
     if at + 1 < word.size and @one_vowel(word[at], word[at + 1], has_two_nuclei) is some(vowel) {
@@ -34,4 +57,66 @@ fn Pairs.one_vowel(self, first: Phone, second: Phone, has_two_nuclei: Bool) -> P
 
   (sound, kind) = try @vowels.get((first.sound, second.sound))
   Phone { ..first, sound, kind }
+}
+
+// The word from this phone on, with its pairs joined by the rule in README.md.
+pub spec fn Pairs.joined(self, word: [Phone], at: Int) -> [Phone] {
+  decreases word.size - at
+
+  first = word.get(at) else return []
+  if word.get(at + 1) is some(second)
+      and @vowels.get((first.sound, second.sound)) is some((sound, kind))
+      and not is_marked(second)
+      and (first.stress is :primary | :secondary
+        or word.count(phone => phone.kind != :consonant) == 2) {
+    return [Phone { ..first, sound, kind }] + @joined(word, at + 2)
+  }
+
+  [first] + @joined(word, at + 1)
+}
+
+// Each written sound is read once and in order, either as itself or as half of a listed pair.
+pub spec fn Pairs.accounts_for(self, read: [Size], written: [Size]) -> Bool {
+  last = read.last() else return written.size == 0
+  before = read[..read.size - 1]
+  end = written.size
+  (end >= 1 and written[end - 1] == last and @accounts_for(before, written[..end - 1]))
+    or (end >= 2
+      and @vowels.get((written[end - 2], written[end - 1])) is some((sound, _))
+      and sound == last
+      and @accounts_for(before, written[..end - 2]))
+}
+
+pub spec fn Pairs.makes(self, sound: Size, kind: Kind) -> Bool {
+  any pair: (Size, Size) { @vowels.get(pair) == (sound, kind) }
+}
+
+spec fn is_marked(phone: Phone) -> Bool { phone.follows_break or phone.stress != :unstressed }
+
+// The breaks and stresses of a word, in order.
+spec fn marks_of(word: [Phone]) -> [(Bool, Stress)] {
+  word.flat_map(phone => if is_marked(phone) { [(phone.follows_break, phone.stress)] } else { [] })
+}
+
+pub proof fn accounts_for_both(
+  pairs: Pairs,
+  read: [Size],
+  written: [Size],
+  more_read: [Size],
+  more_written: [Size],
+) {
+  require pairs.accounts_for(read, written), pairs.accounts_for(more_read, more_written)
+  claim pairs.accounts_for(read + more_read, written + more_written)
+
+  if more_read.size > 0 {
+    before = more_read[..more_read.size - 1]
+    end = more_written.size
+    if end >= 1 and pairs.accounts_for(before, more_written[..end - 1]) {
+      accounts_for_both(pairs, read, written, before, more_written[..end - 1])
+    }
+
+    if end >= 2 and pairs.accounts_for(before, more_written[..end - 2]) {
+      accounts_for_both(pairs, read, written, before, more_written[..end - 2])
+    }
+  }
 }

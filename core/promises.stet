@@ -147,6 +147,13 @@ spec fn Respeller.may_begin_syllable(self, consonants: [SpelledSound]) -> Bool {
   any cluster in @inventory.onsets.clusters { @are_sounds(consonants, cluster) }
 }
 
+// Rule 1 of NOTES.md. The written sounds are all here, and only a listed pair is here as one.
+spec fn Respeller.has_each_sound(self, sounds: [SpelledSound], written: [Size]) -> Bool {
+  any read: [Size] {
+    @are_sounds(sounds, read) and @inventory.pairs.accounts_for(read, written)
+  }
+}
+
 // Whether these are the sounds that have these indexes in the table.
 spec fn Respeller.are_sounds(self, sounds: [SpelledSound], indexes: [Size]) -> Bool {
   sounds.size == indexes.size and every at, index in indexes { @is_sound(sounds[at], index) }

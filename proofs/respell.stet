@@ -36,6 +36,30 @@ proof fn words_keep_their_sounds(
   }
 }
 
+proof fn pairs_keep_their_sounds(listed: pairs.Pairs, read: [List<Phone>], written: [List<Phone>]) {
+  require read.size == written.size
+  require every at, word in read {
+    listed.accounts_for(transcription.sounds_of(word), transcription.sounds_of(written[at]))
+  }
+
+  claim listed.accounts_for(
+    read.flat_map(word => transcription.sounds_of(word)),
+    written.flat_map(word => transcription.sounds_of(word)),
+  )
+
+  if read.size > 0 {
+    last = read.size - 1
+    pairs_keep_their_sounds(listed, read[..last], written[..last])
+    pairs.accounts_for_both(
+      listed,
+      read[..last].flat_map(word => transcription.sounds_of(word)),
+      written[..last].flat_map(word => transcription.sounds_of(word)),
+      transcription.sounds_of(read[last]),
+      transcription.sounds_of(written[last]),
+    )
+  }
+}
+
 proof fn join_is_joined(spellings: [Text]) {
   claim spellings.join("") == misleading.joined(spellings)
 
