@@ -43,6 +43,20 @@ test "a sound's spelling follows its position" {
   expect said("ˈkɪtʃɪn ˈtiːtʃər") == "KITCH-in TEE-cher"
 }
 
+test "h, w, ʍ and j have an apostrophe after the vowel of their syllable, and not before it" {
+  respeller = Respeller(respell.english())
+  rioja = respeller.respell("/rɪˈɒhə/")
+  expect rioja.text == "rih-O'H-uh"
+  expect rioja.key.any(entry => "{entry}" == "'h: h in hat")
+
+  rowan = respeller.respell("/ˈrɒwən/")
+  expect rowan.text == "RO'W-uhn"
+  expect rowan.words[0].all(syllable => syllable.misleading.is_empty())
+
+  expect said("/ˈmæjə ˈæʍə ˈɑːh ˈɪlj/") == "MA'Y-uh A'WH-uh AH'H IL'Y"
+  expect said("/əˈhɛd ˈtwɪn ˈʍɛn ˈfjuː/") == "uh-HED TWIN WHEN FYOO"
+}
+
 test "a dot keeps two symbols from being read as one" { expect said("ˈnʌt.ʃɛl") == "NUT-shel" }
 
 test "spellings that would be said wrongly are avoided" {
