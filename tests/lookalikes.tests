@@ -56,3 +56,26 @@ test "no sounds are respelled as a word that's said differently, or as its plura
 
   expect written == []
 }
+
+test "no consonant is read as part of the vowel before it" {
+  scheme = respell.english()
+  respeller = Respeller(scheme)
+  vowels = scheme.sounds.filter(sound => sound.kind is :vowel | :short_vowel)
+  spellings = vowels.flat_map(vowel => vowel.spellings.map(spelling => spelling.letters))
+
+  // An r is meant to color its vowel.
+  consonants = scheme.sounds.filter(sound => sound.kind == :consonant and sound.symbols[0] != "r")
+  var merged = List<Text>()
+  for vowel in vowels {
+    for consonant in consonants {
+      syllable = respeller.respell("t{vowel.symbols[0]}{consonant.symbols[0]}").words[0][0]
+      own = syllable.sounds[1].letters
+      letters = own + syllable.sounds[2].letters
+      if spellings.any(other => other.size > own.size and letters.starts_with(other)) {
+        merged.push(letters)
+      }
+    }
+  }
+
+  expect merged == []
+}
