@@ -1,5 +1,6 @@
 # Respells broad IPA for English, British or American. Copy it to start a scheme of your own.
 
+# An apostrophe keeps h, w and y from being read as part of the vowel before them.
 # kind    symbols   | spellings, best first     | example for the key
 consonant b         | b                         | b in bed
 consonant tʃ t͡ʃ ʧ   | tch:after_short_vowel ch  | ch in church
@@ -7,7 +8,7 @@ consonant d         | d                         | d in dog
 consonant ð         | dh                        | th in this
 consonant f         | f                         | f in fan
 consonant ɡ g       | g gh:onset                | g in go
-consonant h         | h                         | h in hat
+consonant h         | h:onset 'h:coda           | h in hat
 consonant dʒ d͡ʒ ʤ   | j                         | j in jam
 consonant k         | k                         | k in key
 consonant x         | kh                        | ch in Scottish loch
@@ -22,9 +23,9 @@ consonant ʃ         | sh                        | sh in ship
 consonant t         | t                         | t in top
 consonant θ         | th                        | th in thin
 consonant v         | v                         | v in van
-consonant w         | w                         | w in wet
-consonant ʍ         | wh                        | wh in which
-consonant j         | y                         | y in yes
+consonant w         | w:onset 'w:coda           | w in wet
+consonant ʍ         | wh:onset 'wh:coda         | wh in which
+consonant j         | y:onset 'y:coda           | y in yes
 consonant z         | z                         | z in zoo
 consonant ʒ         | zh                        | s in measure
 

@@ -184,8 +184,12 @@ test "just these sounds have a choice of spellings" {
   expect choices == [
     "tch:after_short_vowel ch:anywhere",
     "g:anywhere gh:onset",
+    "h:onset 'h:coda",
     "rr:after_short_vowel r:anywhere",
     "s:anywhere ss:coda",
+    "w:onset 'w:coda",
+    "wh:onset 'wh:coda",
+    "y:onset 'y:coda",
     "e:closed eh:anywhere",
     "i:closed ih:anywhere",
     "u:closed uh:anywhere",

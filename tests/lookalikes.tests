@@ -45,11 +45,7 @@ test "no sounds are respelled as a word that's said differently, or as its plura
       for transcription in transcriptions {
         // Some of the runs have no vowel, since y is a consonant too.
         respelling = respeller.respell(transcription) catch :no_vowel(_) { continue }
-        if respelling.text != letters { continue }
-
-        // The table can only spell these two sounds as "ow", so the result has to warn of it.
-        is_named = not respelling.words[0][0].misleading.is_empty()
-        if not (transcription.contains("ɒw") and is_named) { written.push(letters) }
+        if respelling.text == letters { written.push(letters) }
       }
     }
   }
