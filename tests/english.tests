@@ -69,6 +69,11 @@ test "a respelling isn't another word that's said differently" {
   expect said("ˈstuːd ˈsaʊər ˈmaʊntɪn ˈdʊər") == "STOOHD SOU-er MOUN-tin DOOHR"
 }
 
+test "a last letter is doubled to keep a syllable from being of, both, son, ton or won" {
+  expect said("/ˈɒf ˈbɒθəm ˈsɒnɪk ˈnjuːtɒn ˈwɒn/") == "OFF BOTTH-uhm SONN-ik NYOO-tonn WONN"
+  expect said("/ˈkɒfi ˈdɒn ˈwɪnd ˈpɪnt ˈɒft ˈtɒnz/") == "KOF-ee DON WIHND PIHNT OFT TONZ"
+}
+
 // The tests below go through the whole scheme, so that no line of it can change unseen.
 
 // A sound's symbols, a word with a gap for any of them, that word's respelling, and the sound's
