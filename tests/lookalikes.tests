@@ -12,6 +12,10 @@ const lookalikes = """
   war ward warm warn warp wart swarm word worm worth
   """
 
+// These have no other spelling of their vowel, and are told apart by a doubled letter. Their
+// plurals are left as they are.
+const doubled = "of both son ton won"
+
 // Lists every run of sounds that the scheme has spellings to write with these letters.
 fn transcriptions_of(letters: Str, scheme: Scheme) -> List<Text> {
   max_depth 10
@@ -38,19 +42,39 @@ test "no sounds are respelled as a word that's said differently, or as its plura
   scheme = respell.english()
   respeller = Respeller(scheme)
   var written = List<Text>()
-  for word in lookalikes.words() {
-    for letters in ["{word}", with_ending(word)] {
-      transcriptions = transcriptions_of(letters, scheme)
-      expect not transcriptions.is_empty()
-      for transcription in transcriptions {
-        // Some of the runs have no vowel, since y is a consonant too.
-        respelling = respeller.respell(transcription) catch :no_vowel(_) { continue }
-        if respelling.text == letters { written.push(letters) }
-      }
+  singulars = "{lookalikes} {doubled}".words().map(word => "{word}")
+  for letters in singulars + lookalikes.words().map(word => with_ending(word)) {
+    transcriptions = transcriptions_of(letters, scheme)
+    expect not transcriptions.is_empty()
+    for transcription in transcriptions {
+      // Some of the runs have no vowel, since y is a consonant too.
+      respelling = respeller.respell(transcription) catch :no_vowel(_) { continue }
+      if respelling.text == letters { written.push(letters) }
     }
   }
 
   expect written == []
+}
+
+// A doubled letter could be picked to avoid any other sequence, as in WINND for /ˈwɪnd/.
+test "f, th and n are doubled in just the syllables that need it" {
+  scheme = respell.english()
+  respeller = Respeller(scheme)
+  consonants =
+    scheme.sounds.filter(sound => sound.kind == :consonant).map(sound => sound.symbols[0])
+  var found = List<Text>()
+  for onset in [""] + consonants {
+    for vowel in scheme.sounds.filter(sound => sound.kind != :consonant) {
+      for coda in ["f", "θ", "n", "ft", "θs", "nd", "nt", "ns", "nz"] {
+        respelling = respeller.respell("{onset}{vowel.symbols[0]}{coda}")
+        if respelling.key.any(entry => entry.letters is "ff" | "tth" | "nn") {
+          found.push(respelling.text)
+        }
+      }
+    }
+  }
+
+  expect found == ["off", "botth", "sonn", "tonn", "wonn"]
 }
 
 test "no consonant is read as part of the vowel before it" {
