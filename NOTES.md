@@ -7,7 +7,6 @@
 - **Is secondary stress in capitals, or a word of one syllable with no stress mark?** We say no. Only a marked primary stress is.
 - **Should consonants before a word's first stress mark be refused, as those before its first dot are?** We say no, since some sources write /sˈtɒp/. So /mˈbɛki/ is MBEK-ee, and needs m̩ to keep its first syllable.
 - **If the table lists `/`, `[` or `]` as a symbol, is a pair around the whole text still just brackets?** We say yes. So two such sounds there are dropped with no warning, unless you put another pair around them.
-- **Should the English scheme have more spellings, for words that it can't yet spell safely?** We've added none. With one spelling each for æ and ɒ, Botham is BOTH-uhm and off is OF. Nothing warns of these. Doubled letters would mend them, but look odder.
 - **Should a spelling be refused if its capitals are another's?** We say no. So in a stressed syllable, ı and i are both I, and ß is SS.
 
 ## What must always hold
@@ -29,5 +28,6 @@
 - Misleading sequences are looked for within each syllable, before it's put in capitals. A hyphen breaks one up.
 - If every way to spell a syllable misleads, one with the fewest occurrences is used. Among equals, earlier sounds keep their earlier spellings. A word is never divided differently to avoid a sequence.
 - In the English scheme, h, w, ʍ and j begin with an apostrophe anywhere after the vowel of their syllable, even after another consonant. So /rɪˈɒhə/ is rih-O'H-uh.
+- In the English scheme, a syllable that would be of, both, son, ton or won is off, botth, sonn, tonn or wonn. No other syllable doubles f, th or n, not even a plural, so /ˈtɒnz/ is TONZ.
 - A respelling's key is in order of first use. Two sounds with the same spelling get a line each, and a combined key has them in order of their symbols. It sorts by code point, so é comes after z.
 - In a scheme, only a whole line can be a comment. Later in a line, `#` is a symbol or a word like any other.

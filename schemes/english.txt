@@ -6,7 +6,7 @@ consonant b         | b                         | b in bed
 consonant tʃ t͡ʃ ʧ   | tch:after_short_vowel ch  | ch in church
 consonant d         | d                         | d in dog
 consonant ð         | dh                        | th in this
-consonant f         | f                         | f in fan
+consonant f         | f ff:syllable_end         | f in fan
 consonant ɡ g       | g gh:onset                | g in go
 consonant h         | h:onset 'h:coda           | h in hat
 consonant dʒ d͡ʒ ʤ   | j                         | j in jam
@@ -14,14 +14,14 @@ consonant k         | k                         | k in key
 consonant x         | kh                        | ch in Scottish loch
 consonant l ɫ       | l                         | l in leg
 consonant m         | m                         | m in map
-consonant n         | n                         | n in net
+consonant n         | n nn:syllable_end         | n in net
 consonant ŋ         | ng                        | ng in sing
 consonant p         | p                         | p in pen
 consonant r ɹ       | rr:after_short_vowel r    | r in red
 consonant s         | s ss:coda                 | s in sun
 consonant ʃ         | sh                        | sh in ship
 consonant t         | t                         | t in top
-consonant θ         | th                        | th in thin
+consonant θ         | th tth:syllable_end       | th in thin
 consonant v         | v                         | v in van
 consonant w         | w:onset 'w:coda           | w in wet
 consonant ʍ         | wh:onset 'wh:coda         | wh in which
@@ -85,3 +85,6 @@ misleading show:whole showz:whole snow:whole snowz:whole sow:whole sowz:whole to
 misleading own:start blown:start flown:start grown:start mown:start shown:start sown:start
 misleading thrown:start host:start most:start post:start
 misleading war wor
+# A word whose o isn't that of hot, or whose f is a v. Only a syllable's last sound may be doubled
+# for these, or /ˈwɪnd/ would be WINND.
+misleading of:whole both:whole son:whole ton:whole won:whole

@@ -188,10 +188,13 @@ test "just these sounds have a choice of spellings" {
 
   expect choices == [
     "tch:after_short_vowel ch:anywhere",
+    "f:anywhere ff:syllable_end",
     "g:anywhere gh:onset",
     "h:onset 'h:coda",
+    "n:anywhere nn:syllable_end",
     "rr:after_short_vowel r:anywhere",
     "s:anywhere ss:coda",
+    "th:anywhere tth:syllable_end",
     "w:onset 'w:coda",
     "wh:onset 'wh:coda",
     "y:onset 'y:coda",
@@ -313,6 +316,11 @@ const traps: List<(Text, Text, Text)> = [
   ("post:start", "ˈpɒst", "POSST"),
   ("war", "ˈkwɑːrk", "KWAHRK"),
   ("wor", "ˈswɔːrm", "SWAWRM"),
+  ("of:whole", "ˈɒf", "OFF"),
+  ("both:whole", "ˈbɒθəm", "BOTTH-uhm"),
+  ("son:whole", "ˈsɒnɪk", "SONN-ik"),
+  ("ton:whole", "ˈtɒnɪk", "TONN-ik"),
+  ("won:whole", "ˈwɒn", "WONN"),
 ]
 
 test "each misleading sequence is avoided" {
