@@ -39,11 +39,12 @@ test "a stress mark may follow a syllable's first consonants, or a word's" {
   expect respelled("kˈtə").text == "KTUH"
 }
 
-test "slashes around the whole text are never sounds, even if the table lists one" {
-  respeller = Respeller(Scheme.parse("{small_scheme}\nconsonant / | tsk | a click"))
-  expect respeller.respell("/ə/").text == "uh"
-  expect respeller.respell(each("//ə//", "[/ə/]")).text == "tskuhtsk"
-  expect respeller.respell("/ə").text == "tskuh"
+test "slashes are sounds if the table lists one, and square brackets still go around them" {
+  respeller = Respeller(Scheme.parse("consonant / | tsk | a click\nvowel a | ah | a in spa"))
+  expect respeller.respell(each("/a/", "[/a/]")).text == "tskahtsk"
+  expect respeller.respell("[a]").text == "ah"
+  expect respeller.respell("//a//").text == "tsktskahtsktsk"
+  expect respeller.respell("/a").text == "tskah"
 }
 
 test "a scheme of one's own may pair two vowels" {
