@@ -1,7 +1,7 @@
 // Reads a phonetic transcription as words of phones.
 
 import ./phones { Phone, Stress }
-import ./symbols { Meaning, Symbols, Token, glyph_keys, glyphs }
+import ./symbols { Meaning, Symbols, Token, covers, glyph_keys, glyphs }
 
 // The offset counts bytes from the start of the transcription.
 pub data UnknownSymbol { symbol: Text, offset: Size }
@@ -62,6 +62,17 @@ pub fn read_words(transcription: Str, symbols: Symbols) -> List<List<Phone>> {
 
 // What the search for symbols finds in a transcription. The claims about a respelling start here.
 pub fn tokens_of(transcription: Str, symbols: Symbols) -> List<Token> {
+  spec keys = glyph_keys(glyphs(transcription))
+
+  // No glyph is left out, and one that the table lists on its own never gets another meaning.
+  claim covers(result, keys.size)
+  claim every token in result {
+    if token.end == token.start + 1
+        and symbols.meaning_of(keys[token.start..token.end]) is some(meaning) {
+      token.meaning == meaning
+    }
+  }
+
   symbols.scan(without_brackets(glyph_keys(glyphs(transcription))))
 }
 
