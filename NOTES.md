@@ -6,11 +6,10 @@
 - **Does a stressed short vowel keep its consonant when the transcription divides the word otherwise?** We say yes, for secondary stress too: /ˈhæ.pi/ is HAP-ee, and /ˌtæˈtuː/ is tat-OO.
 - **Is secondary stress in capitals, or a word of one syllable with no stress mark?** We say no. Only a marked primary stress is.
 - **Should consonants before a word's first stress mark be refused, as those before its first dot are?** We say no, since some sources write /sˈtɒp/. So /mˈbɛki/ is MBEK-ee, and needs m̩ to keep its first syllable.
-- **If the table lists `/`, `[` or `]` as a symbol, is a pair around the whole text still just brackets?** We say yes. So two such sounds there are dropped with no warning, unless you put another pair around them.
 - **Should a spelling be refused if its capitals are another's?** We say no. So in a stressed syllable, ı and i are both I, and ß is SS.
 
 ## What must always hold
-1. Every sound that I wrote is in the respelling once, and in order. A pair of vowels that my scheme reads as one is one sound.
+1. Every sound that I wrote is in the respelling once, and in order, whatever characters my table uses. A pair of vowels that my scheme reads as one is one sound.
 2. Each syllable holds exactly one vowel or syllabic consonant, and a dot between two vowels keeps them apart.
 3. A stressed short vowel keeps the consonant after it, and no division makes a cluster that I didn't allow begin a syllable.
 4. Each sound gets one of my spellings for its position, and I never see a misleading sequence that those spellings could have avoided.

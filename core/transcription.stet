@@ -57,7 +57,7 @@ pub fn read_words(transcription: Str, symbols: Symbols) -> List<List<Phone>> {
   }
 
   written = glyphs(transcription)
-  words_of(symbols.scan(without_brackets(glyph_keys(written))), written)
+  words_of(symbols.scan(without_brackets(glyph_keys(written), symbols)), written)
 }
 
 // What the search for symbols finds in a transcription. The claims about a respelling start here.
@@ -73,19 +73,24 @@ pub fn tokens_of(transcription: Str, symbols: Symbols) -> List<Token> {
     }
   }
 
-  symbols.scan(without_brackets(glyph_keys(glyphs(transcription))))
+  symbols.scan(without_brackets(glyph_keys(glyphs(transcription)), symbols))
 }
 
-// Turns the slashes or square brackets around a whole transcription into spaces.
-fn without_brackets(take keys: List<Text>) -> List<Text> {
+// Turns the slashes or square brackets around a whole transcription into spaces, unless the table
+// gives either one a meaning.
+fn without_brackets(take keys: List<Text>, symbols: Symbols) -> List<Text> {
   claim result.size == (old keys).size
   claim every at, key in old keys {
-    result[at] == key or (result[at] == " " and is_outer_bracket(old keys, at))
+    result[at] == key
+      or (result[at] == " "
+        and is_outer_bracket(old keys, at)
+        and symbols.meaning_of([key]) is none)
   }
 
   first = keys.find_where(key => key != " ") else return keys
   last = keys.find_last_where(key => key != " ") else return keys
-  if first < last and (keys[first], keys[last]) is ("/", "/") | ("[", "]") {
+  is_pair = first < last and (keys[first], keys[last]) is ("/", "/") | ("[", "]")
+  if is_pair and [first, last].all(at => symbols.meaning_of(keys[at..at + 1]) is none) {
     keys[first] = " "
     keys[last] = " "
   }

@@ -2,15 +2,16 @@
 
 import respell { Respeller, Scheme }
 
-// What a scheme may list a character as, and a character with that meaning that's never a bracket.
+// What a scheme may list a character as, by a line with a ? for it, and a character with the same
+// meaning that's never a bracket.
 table Role         | line: Str                     | stand_in: Str? {
   unlisted         | ""                            | none
-  consonant        | "consonant _ k | k | key"     | "k"
-  vowel            | "vowel _ o | oh | go"         | "o"
-  primary_stress   | "primary_stress _"            | "ˈ"
-  secondary_stress | "secondary_stress _"          | "ˌ"
-  syllable_break   | "syllable_break _"            | "."
-  part_of_a_symbol | "consonant _t_ | ch | church" | none
+  consonant        | "consonant ? k | k | key"     | "k"
+  vowel            | "vowel ? o | oh | go"         | "o"
+  primary_stress   | "primary_stress ?"            | "ˈ"
+  secondary_stress | "secondary_stress ?"          | "ˌ"
+  syllable_break   | "syllable_break ?"            | "."
+  part_of_a_symbol | "consonant ?t? | ch | church" | none
 }
 
 // The respelling, or the kind of refusal.
@@ -30,7 +31,7 @@ fn outcome(respeller: Respeller, text: Str) -> Text {
 test "a character that's listed on its own has its meaning, and any other pair is brackets" {
   listed = each("/", "[", "]")
   role = each(Role.all)
-  respeller = Respeller(Scheme.parse("vowel a | ah | spa\n{role.line.replace("_", listed)}"))
+  respeller = Respeller(Scheme.parse("vowel a | ah | spa\n{role.line.replace("?", listed)}"))
   for inside in ["", "a", " a a ", "{listed}a", "a{listed}", "{listed}a{listed}", "/a/", "[a]"] {
     for (opening, closing) in [("/", "/"), ("[", "]")] {
       text = "{opening}{inside}{closing}"
