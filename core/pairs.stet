@@ -66,7 +66,8 @@ pub spec fn Pairs.joined(self, word: [Phone], at: Int) -> [Phone] {
   first = word.get(at) else return []
   if word.get(at + 1) is some(second)
       and @vowels.get((first.sound, second.sound)) is some((sound, kind))
-      and not is_marked(second)
+      and not second.follows_break
+      and second.stress == :unstressed
       and (first.stress is :primary | :secondary
         or word.count(phone => phone.kind != :consonant) == 2) {
     return [Phone { ..first, sound, kind }] + @joined(word, at + 2)
@@ -91,11 +92,11 @@ pub spec fn Pairs.makes(self, sound: Size, kind: Kind) -> Bool {
   any pair: (Size, Size) { @vowels.get(pair) == (sound, kind) }
 }
 
-spec fn is_marked(phone: Phone) -> Bool { phone.follows_break or phone.stress != :unstressed }
-
 // The breaks and stresses of a word, in order.
 spec fn marks_of(word: [Phone]) -> [(Bool, Stress)] {
-  word.flat_map(phone => if is_marked(phone) { [(phone.follows_break, phone.stress)] } else { [] })
+  word
+    .map(phone => (phone.follows_break, phone.stress))
+    .filter(mark => mark != (false, :unstressed))
 }
 
 pub proof fn accounts_for_both(
