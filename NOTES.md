@@ -1,16 +1,18 @@
 # Notes
 
 ## Open questions
-- **If a table has `/`, `[` or `]` only inside longer symbols, is a pair around the whole text still brackets?** We say yes, since only a character that's listed on its own rules them out. So with the symbols `/t`, `t/`, `t` and `a`, the text `/tat/` is read as t, a and t, with no warning. Put the other pair around it to get the longer symbols.
+- **If a stand-in's character is also inside a longer symbol, does an entry still replace it?** We say yes, as for slashes, since only a character that's listed on its own keeps its meaning. So if I add the symbol `t'` to the English scheme, the entry `t'a` is read as `tˈa`, with no warning. Remove that stand-in to get the longer symbol.
+- **Is a loose consonant "right after" an optional vowel if a dot or a stress mark is between them?** We say no. So `/ˈhɛl(ə).nti/` is "HEL-uhn-tee or HELN-tee".
 
 ## What must always hold
-1. Every sound that I wrote is in the respelling once, and in order, whatever characters my table uses. A pair of vowels that my scheme reads as one is one sound.
+1. Every sound that I wrote is in the respelling once, and in order, whatever characters my table uses. A pair of vowels that my scheme reads as one is one sound, and a consonant that it reads as syllabic is that syllabic consonant. In an entry, this holds of each reading.
 2. Each syllable holds exactly one vowel or syllabic consonant, and a dot between two vowels keeps them apart.
 3. A stressed short vowel keeps the consonant after it, and no division makes a cluster that I didn't allow begin a syllable.
 4. Each sound gets one of my spellings for its position, and I never see a misleading sequence that those spellings could have avoided.
-5. A symbol that isn't in my table is reported, and never skipped.
+5. A symbol that isn't in my table is reported, and never skipped, even in an optional part of an entry.
 6. The stressed syllable is in capitals, and no other is.
-7. The key explains every spelling that's used, and no others.
+7. The key explains every spelling that's used, and no others. An entry's key explains those of the readings shown.
+8. Each reading of an entry is respelled exactly as if I'd typed it out as a plain transcription, and every variant's full reading is shown, in order, unless the same text already was.
 
 ## Other rules
 - The allowed clusters are those that begin a syllable. They only decide where to divide, so a word may begin or end with any consonants.
@@ -22,11 +24,17 @@
 - A spelling isn't refused for having the same capitals as another. So in a stressed syllable, ı and i are both I, and ß is SS.
 - The longest symbol is read first, unless a shorter one leaves fewer letters unknown. A dot keeps two symbols apart, in a cluster too.
 - Vowels are paired after the symbols are found, so the ɪ of aɪ and the ə of əʊ are never in a pair. A pair is of sounds, whichever of their symbols were written, and a syllabic consonant can't be in one. The vowel that it becomes isn't paired again.
-- A letter with a diacritic or a tie bar is unknown unless the table lists it in that form. So are a length mark, a hyphen and parentheses. How an accent is encoded doesn't matter.
+- A letter with a diacritic or a tie bar is unknown unless the table lists it in that form. So are a length mark, a hyphen and, outside an entry, parentheses. How an accent is encoded doesn't matter.
 - Misleading sequences are looked for within each syllable, before it's put in capitals. A hyphen breaks one up.
 - A spelling is never used outside its position. If only that would avoid a misleading sequence, the sequence stays, and the result names it.
 - If every way to spell a syllable misleads, one with the fewest occurrences is used. Among equals, earlier sounds keep their earlier spellings. A word is never divided differently to avoid a sequence.
 - In the English scheme, h, w, ʍ and j begin with an apostrophe anywhere after the vowel of their syllable, even after another consonant. So /rɪˈɒhə/ is rih-O'H-uh.
 - In the English scheme, a syllable that would be of, both, son, ton or won is off, botth, sonn, tonn or wonn. No other syllable doubles f, th or n, not even a plural, so /ˈtɒnz/ is TONZ.
 - A respelling's key is in order of first use. Two sounds with the same spelling get a line each, and a combined key has them in order of their symbols. It sorts by code point, so é comes after z.
+- A slash, a square bracket, a separator or a parenthesis that my table has only inside longer symbols is still punctuation. So with the symbols `/t`, `t/`, `t` and `a`, the text `/tat/` is read as t, a and t. Put the other pair of brackets around it to get the longer symbols.
+- A consonant is read as syllabic before a word's marks are checked and its vowels are paired, so /bɪədl/ is bih-uh-duhl. The rule and its exceptions are about sounds, whichever of their symbols were written. A stress mark before a syllabic consonant is no break, as before a vowel.
+- Some of an entry's variants may have brackets and others none. A pair is around the whole entry only if neither the first variant nor the last has a pair of its own, and then any brackets inside it are unknown symbols.
+- Stand-ins are replaced first, so their text may hold parentheses, brackets or a separator, and `(ᵊ)` is nested. But a comma or semicolon that separates variants is never replaced.
+- An optional part is just one vowel if, taken alone, it's one symbol of a vowel. So (ər) is, and (ɪə) and (ə.) aren't. A part that holds only a space isn't empty.
+- An entry reports an unknown symbol once for each place where it's written. After those comes its first wrong parenthesis, and then its first variant that's empty or refused.
 - In a scheme, only a whole line can be a comment. Later in a line, `#` is a symbol or a word like any other.
