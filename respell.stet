@@ -17,6 +17,7 @@ import ./core/transcription
 pub type Scheme = scheme.Scheme
 pub type Sound = scheme.Sound
 pub type VowelPair = scheme.VowelPair
+pub type SyllabicForm = scheme.SyllabicForm
 pub type Kind = phones.Kind
 pub type Stress = phones.Stress
 pub type Spelling = positions.Spelling
@@ -61,11 +62,12 @@ pub fn Respeller.new(rules: Scheme) -> Respeller fails SchemeError {
 
 // Respells one or more words. Slashes or square brackets may go around the whole text.
 pub fn Respeller.respell(self, text: Str) -> Respelling fails TranscriptionError {
-  spec tokens = transcription.tokens_of(text, @inventory.symbols)
+  spec found = transcription.tokens_of(text, @inventory.symbols)
+  spec tokens = @inventory.syllabics.mark(found)
   spec written = transcription.words_in(tokens)
 
   // An unknown symbol is reported, and a well-formed transcription is never refused.
-  claim if tokens.any(token => token.meaning is none) { fails :unknown_symbols(_) }
+  claim if found.any(token => token.meaning is none) { fails :unknown_symbols(_) }
   claim succeeds == transcription.is_well_formed(tokens)
 
   // The two exceptions are counts, of bytes and of misleading sequences, which would have to pass
@@ -96,7 +98,7 @@ pub fn Respeller.respell(self, text: Str) -> Respelling fails TranscriptionError
     is_key_for(result.key, result.words.flat_map(word => sounds_of(word)))
   }
 
-  unpaired = transcription.read_words(text, @inventory.symbols)
+  unpaired = transcription.read_words(text, @inventory.symbols, @inventory.syllabics)
   phones = unpaired.map(word => @inventory.pairs.join(word))
   prove every word in phones {
     every phone in word { @inventory.has_sound(phone.sound, phone.kind) }

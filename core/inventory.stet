@@ -7,12 +7,14 @@ import ./pairs { Pairs }
 import ./phones { Kind }
 import ./positions { Position, is_complete }
 import ./scheme { Scheme, Sound, VowelPair }
+import ./syllabics { Syllabics }
 import ./syllables { Onsets }
 import ./symbols { Meaning, Symbols, is_written, keys_of }
 
 pub type Inventory {
   pub readonly sounds: List<Sound>,
   pub readonly symbols: Symbols,
+  pub readonly syllabics: Syllabics,
   pub readonly pairs: Pairs,
   pub readonly onsets: Onsets,
   pub readonly avoider: Avoider,
@@ -43,6 +45,7 @@ pub type SchemeError =
   | invalid_cluster(Text)
   | not_a_consonant(Text)
   | not_a_vowel(Text)
+  | not_syllabic(Text)
 
 pub SchemeError is Shown {
   fn text(self) -> Text {
@@ -58,6 +61,7 @@ pub SchemeError is Shown {
       :invalid_cluster(cluster) => "“{cluster}” isn't consonants that may begin a syllable"
       :not_a_consonant(symbol) => "“{symbol}” isn't one of the table's consonants"
       :not_a_vowel(symbol) => "“{symbol}” isn't one of the table's vowels"
+      :not_syllabic(symbol) => "“{symbol}” isn't one of the table's syllabic consonants"
     }
   }
 }
@@ -71,7 +75,8 @@ pub fn Inventory.new(scheme: Scheme) -> Inventory {
   sequences =
     scheme.misleading.map(one => Misleading { ..one, letters: checked_letters(one.letters) })
   pairs = pairs_of(scheme, symbols)
-  Inventory { sounds, symbols, pairs, onsets, avoider: Avoider(sequences) }
+  syllabics = syllabics_of(scheme, symbols)
+  Inventory { sounds, symbols, syllabics, pairs, onsets, avoider: Avoider(sequences) }
 }
 
 fn checked_sound(take sound: Sound) -> Sound {
@@ -213,6 +218,31 @@ fn vowel_of(symbol: Str, symbols: Symbols) -> (Size, Kind) {
   match symbols.meaning_of(keys_of(symbol)) {
     some(:sound(sound, kind)) if kind is :vowel | :short_vowel => (sound, kind)
     else => fail SchemeError.not_a_vowel(symbol)
+  }
+}
+
+fn syllabics_of(scheme: Scheme, symbols: Symbols) -> Syllabics {
+  var forms = Map<Size, Size>()
+  for form in scheme.syllabic_forms {
+    plain = consonant_of(form.plain, symbols)
+    some(:sound(syllabic, :syllabic_consonant)) =
+      symbols.meaning_of(keys_of(form.syllabic)) else fail SchemeError.not_syllabic(form.syllabic)
+    if forms.get_or_insert(plain, syllabic) != syllabic {
+      fail SchemeError.duplicate_symbol(form.plain)
+    }
+  }
+
+  Syllabics {
+    forms,
+    never_before: scheme.never_syllabic_before.map(symbol => consonant_of(symbol, symbols)),
+    never_after: scheme.never_syllabic_after.map(symbol => consonant_of(symbol, symbols)),
+  }
+}
+
+fn consonant_of(symbol: Str, symbols: Symbols) -> Size {
+  match symbols.meaning_of(keys_of(symbol)) {
+    some(:sound(sound, :consonant)) => sound
+    else => fail SchemeError.not_a_consonant(symbol)
   }
 }
 

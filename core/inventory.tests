@@ -36,6 +36,25 @@ test "a pair has one meaning, whichever symbols it's written in" {
   expect inventory_with("{lines}\nvowel_pair ɪ a | i") fails :duplicate_symbol("ɪ a")
 }
 
+const syllabic_lines = "syllabic_consonant s̩ | uhs | psst\nsyllabic_consonant n̩ | uhn | button"
+
+test "a syllabic form and its exceptions are of the table's plain consonants" {
+  other = each("a", "s̩", "x", "st", "ˈ")
+  line = each("syllabic_form _ | s̩", "never_syllabic_before t _", "never_syllabic_after t _")
+  expect complaint_about("{syllabic_lines}\n{line.replace(" _", " {other}")}")
+    == "“{other}” isn't one of the table's consonants"
+}
+
+test "a consonant has one syllabic form, which is a syllabic consonant" {
+  lines = "{syllabic_lines}\nsyllabic_form s | s̩"
+  expect inventory_with("{lines}\nsyllabic_form s | s̩").syllabics.forms.size == 1
+  expect inventory_with("{lines}\nsyllabic_form s | n̩") fails :duplicate_symbol("s")
+
+  other = each("a", "t", "x")
+  expect complaint_about("syllabic_form s | {other}")
+    == "“{other}” isn't one of the table's syllabic consonants"
+}
+
 test "a symbol has one meaning" {
   expect inventory_with("vowel a | a | cat") fails :duplicate_symbol("a")
   expect inventory_with("syllable_break t") fails :duplicate_symbol("t")

@@ -16,6 +16,10 @@ pub data Sound {
 // or the word has no other vowel or syllabic consonant. Each is given by one of its symbols.
 pub data VowelPair { first: Text, second: Text, joined: Text }
 
+// A plain consonant, and the syllabic one that it's read as where a transcription leaves the mark
+// off. Each is given by one of its symbols. README.md has the rule.
+pub data SyllabicForm { plain: Text, syllabic: Text }
+
 pub data Scheme {
   sounds: List<Sound>,
   // The groups of consonants that may begin a syllable, in phonetic symbols.
@@ -27,11 +31,20 @@ pub data Scheme {
   secondary_stress: List<Text> = ["ˌ"],
   syllable_break: List<Text> = ["."],
   vowel_pairs: List<VowelPair> = [],
+  syllabic_forms: List<SyllabicForm> = [],
+  // An unmarked consonant stays plain before these with no break between, or after these.
+  never_syllabic_before: List<Text> = [],
+  never_syllabic_after: List<Text> = [],
 }
 
 pub data ParseError { line_number: Size, problem: LineProblem }
 
-pub type LineProblem = unknown_keyword(Text) | unknown_position(Text) | wrong_columns | wrong_pair
+pub type LineProblem =
+  | unknown_keyword(Text)
+  | unknown_position(Text)
+  | wrong_columns
+  | wrong_pair
+  | wrong_form
 
 pub ParseError is Shown {
   fn text(self) -> Text {
@@ -40,6 +53,7 @@ pub ParseError is Shown {
       :unknown_position(name) => "“{name}” isn't a position that this line can have"
       :wrong_columns => "a sound is written as KIND SYMBOLS | SPELLINGS | EXAMPLE"
       :wrong_pair => "a pair is written as vowel_pair FIRST SECOND | JOINED"
+      :wrong_form => "a syllabic form is written as syllabic_form PLAIN | SYLLABIC"
     }
   }
 }
@@ -68,6 +82,9 @@ fn Scheme.add_line(edit self, line: Str) {
     "secondary_stress" => @secondary_stress.extend(rest)
     "syllable_break" => @syllable_break.extend(rest)
     "vowel_pair" => @vowel_pairs.push(parse_pair(rest))
+    "syllabic_form" => @syllabic_forms.push(parse_form(rest))
+    "never_syllabic_before" => @never_syllabic_before.extend(rest)
+    "never_syllabic_after" => @never_syllabic_after.extend(rest)
     else => {
       kind = Kind.from_name(keyword) else fail LineProblem.unknown_keyword(keyword)
       @sounds.push(parse_sound(kind, rest))
@@ -89,6 +106,11 @@ fn parse_sound(kind: Kind, words: [Text]) -> Sound {
 fn parse_pair(words: [Text]) -> VowelPair {
   [first, second, "|", joined] = words else fail LineProblem.wrong_pair
   VowelPair { first, second, joined }
+}
+
+fn parse_form(words: [Text]) -> SyllabicForm {
+  [plain, "|", syllabic] = words else fail LineProblem.wrong_form
+  SyllabicForm { plain, syllabic }
 }
 
 fn parse_spelling(word: Str) -> Spelling {

@@ -11,6 +11,9 @@ test "each kind of line is read" {
     secondary_stress , %
     syllable_break - _
     vowel_pair ɪ ə | ɪər
+    syllabic_form l | l̩
+    never_syllabic_before w j
+    never_syllabic_after l r
     """
 
   expect Scheme.parse(text) == Scheme {
@@ -29,6 +32,9 @@ test "each kind of line is read" {
     secondary_stress: ["ˌ", ",", "%"],
     syllable_break: [".", "-", "_"],
     vowel_pairs: [VowelPair { first: "ɪ", second: "ə", joined: "ɪər" }],
+    syllabic_forms: [SyllabicForm { plain: "l", syllabic: "l̩" }],
+    never_syllabic_before: ["w", "j"],
+    never_syllabic_after: ["l", "r"],
   }
 }
 
@@ -63,5 +69,6 @@ test complaint_about {
   "misleading ge:last"     => "line 1: “last” isn't a position that this line can have"
   "vowel a | ah | spa | x" => "line 1: a sound is written as KIND SYMBOLS | SPELLINGS | EXAMPLE"
   "vowel_pair ia | e"      => "line 1: a pair is written as vowel_pair FIRST SECOND | JOINED"
+  "syllabic_form l m | l̩"  => "line 1: a syllabic form is written as syllabic_form PLAIN | SYLLABIC"
   "vowel_pair i a u e"     => "line 1: a pair is written as vowel_pair FIRST SECOND | JOINED"
 }

@@ -1,6 +1,7 @@
 // Reads a phonetic transcription as words of phones.
 
 import ./phones { Phone, Stress }
+import ./syllabics { Syllabics }
 import ./symbols { Meaning, Symbols, Token, covers, glyph_keys, glyphs }
 
 // The offset counts bytes from the start of the transcription.
@@ -32,10 +33,11 @@ pub TranscriptionError is Shown {
   }
 }
 
-pub fn read_words(transcription: Str, symbols: Symbols) -> List<List<Phone>> {
-  spec tokens = tokens_of(transcription, symbols)
+pub fn read_words(transcription: Str, symbols: Symbols, syllabics: Syllabics) -> List<List<Phone>> {
+  spec found = tokens_of(transcription, symbols)
+  spec tokens = syllabics.mark(found)
 
-  claim if tokens.any(token => token.meaning is none) { fails :unknown_symbols(_) }
+  claim if found.any(token => token.meaning is none) { fails :unknown_symbols(_) }
   claim succeeds == is_well_formed(tokens)
   claim if succeeds { are_words_in(result, tokens) }
   claim if succeeds {
@@ -51,13 +53,15 @@ pub fn read_words(transcription: Str, symbols: Symbols) -> List<List<Phone>> {
   claim if succeeds {
     every word in result {
       every phone in word {
-        any keys: List<Text> { symbols.meaning_of(keys) == :sound(phone.sound, phone.kind) }
+        (any keys: List<Text> { symbols.meaning_of(keys) == :sound(phone.sound, phone.kind) })
+          or (phone.kind == :syllabic_consonant
+            and any _, form in syllabics.forms { form == phone.sound })
       }
     }
   }
 
   written = glyphs(transcription)
-  words_of(symbols.scan(without_brackets(glyph_keys(written), symbols)), written)
+  words_of(syllabics.mark(symbols.scan(without_brackets(glyph_keys(written), symbols))), written)
 }
 
 // What the search for symbols finds in a transcription. The claims about a respelling start here.

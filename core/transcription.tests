@@ -5,7 +5,7 @@ fn words(transcription: Str) -> List<List<Phone>> {
   _ = symbols.add("ˈ", :stress(:primary))
   _ = symbols.add("ˌ", :stress(:secondary))
   _ = symbols.add(".", :syllable_break)
-  read_words(transcription, symbols)
+  read_words(transcription, symbols, Syllabics {})
 }
 
 fn breaks(word: Str) -> List<Bool> { words(word)[0].map(phone => phone.follows_break) }

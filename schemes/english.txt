@@ -64,6 +64,13 @@ syllabic_consonant l̩ ɫ̩ | uhl | le in bottle
 syllabic_consonant m̩   | uhm | m in rhythm
 syllabic_consonant n̩   | uhn | on in button
 
+# Many dictionaries leave the mark off these, as in /ˈteɪbl/, but /ˈbɒznjə/ and /ˈfɪlm/ have none.
+syllabic_form l | l̩
+syllabic_form m | m̩
+syllabic_form n | n̩
+never_syllabic_before w j
+never_syllabic_after l r w j
+
 clusters pl bl kl ɡl fl sl pr br tr dr kr ɡr fr θr ʃr tw dw kw ɡw sw θw
 clusters pj bj tj dj kj ɡj mj nj fj vj hj
 clusters sp st sk sm sn sf spl spr str skr skw spj stj skj
