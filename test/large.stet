@@ -21,6 +21,9 @@ fn main() {
   syllable = respeller.respell("ˈɪ{"s".repeat(count)}ə")
   confirm(syllable.text == "I{"S".repeat(count - 1)}-suh", "a long syllable")
 
+  syllabics = respeller.respell("ˈɪ{"t.n".repeat(count)}")
+  confirm(syllabics.words[0].size == count + 1, "a long run of unmarked syllabic consonants")
+
   _ = respeller.respell("ʘ".repeat(count)) catch error {
     confirm(error is :unknown_symbols(found) and found.size == count, "many unknown symbols")
     return

@@ -2,7 +2,7 @@
 // model starts from the text, and shares no code with the package.
 
 import respell { Anchor, Kind, Misleading, Position, Respeller, Scheme, Sound, Spelling, Stress }
-import respell { SpelledSound, Syllable, TranscriptionError, VowelPair }
+import respell { SpelledSound, SyllabicForm, Syllable, TranscriptionError, VowelPair }
 
 // Some symbols overlap: "ts" is one sound, and "aoh" can only be "a" and "oh".
 type Consonant = s | t | q | ts | c
@@ -48,6 +48,9 @@ type Rules {
   spellings: List<(Letters, Position)>,
   avoided: Set<(Letters, Anchor)>,
   pairs: Map<(Vowel, Vowel), Vowel>,
+  may_be_n: Set<Consonant> = Set(),
+  never_before: Set<Consonant> = Set(),
+  never_after: Set<Consonant> = Set(),
 } where spellings.size <= 3
 
 // The dots keep "t" and "s" apart.
@@ -92,6 +95,9 @@ fn scheme_of(rules: Rules) -> Scheme {
     })
   }
 
+  scheme.syllabic_forms = rules.may_be_n.map(one => SyllabicForm { plain: one.name, syllabic: "n" })
+  scheme.never_syllabic_before = rules.never_before.map(one => "{one.name}")
+  scheme.never_syllabic_after = rules.never_after.map(one => "{one.name}")
   scheme
 }
 
@@ -105,6 +111,33 @@ fn symbols_in(word: [Char]) -> List<Text>? {
   }
 
   none
+}
+
+fn is_among(symbol: Str, listed: [Text]) -> Bool {
+  listed.any(one => sound_of(one) == sound_of(symbol))
+}
+
+// Writes "n" for each consonant that's read as though it were marked syllabic.
+fn with_syllabics(symbols: [Text], scheme: Scheme) -> List<Text> {
+  var read = copy symbols
+  for at in reverse 0..read.size {
+    if not is_among(read[at], scheme.syllabic_forms.map(form => form.plain)) { continue }
+
+    if read[at + 1..].find_where(one => kind_of(one) is not none) is some(gap) {
+      next = read[at + 1 + gap]
+      has_break = read[at + 1..at + 1 + gap].any(mark => is_dot(mark) or not is_nucleus(next))
+      holds_it = is_nucleus(next) or is_among(next, scheme.never_syllabic_before)
+      if holds_it and not has_break { continue }
+    }
+
+    previous = read[..at].last_where(one => kind_of(one) is not none) else continue
+    if is_nucleus(previous) or is_among(previous, scheme.never_syllabic_after) { continue }
+
+    vowel = read[..at].find_last_where(one => is_nucleus(one)) else continue
+    if read[vowel..at].all(one => stress_of(one) == :unstressed) { read[at] = "n" }
+  }
+
+  read
 }
 
 fn check_marks(word: Str, symbols: [Text]) {
@@ -254,7 +287,8 @@ fn tidied(syllable: Syllable) -> Syllable {
 fn modeled(text: Str, scheme: Scheme) -> List<List<Syllable>> {
   if text.is_blank() { fail TranscriptionError.empty }
   text.words().map(word => {
-    symbols = symbols_in(word.char_list()) else panic("the tests only write known symbols")
+    written = symbols_in(word.char_list()) else panic("the tests only write known symbols")
+    symbols = with_syllabics(written, scheme)
     check_marks(word, symbols)
     parts = divided(paired(symbols, scheme), scheme)
     List.filled_by(parts.size, index => tidied(spelled(parts, index, scheme)))
@@ -359,6 +393,25 @@ test "every short run of vowels and marks is paired as the model says" {
   }
 }
 
+test "every short run of consonants and marks is read as syllabic as the model says" {
+  rules = Rules {
+    clusters: [],
+    spellings: [],
+    avoided: Set(),
+    pairs: Map(),
+    may_be_n: Set.of([Consonant.t]),
+    never_before: Set.of([Consonant.q]),
+    never_after: Set.of([Consonant.s]),
+  }
+
+  before = "{each("o", "oq", "os", "ot", "q")}{each("", "ˈ", ".", " ")}"
+  for mark in ["", "ˈ", ".", ".ˈ", " "] {
+    for ending in ["", "o", "n", "t", "qo", "so"] {
+      compare(rules, "{before}t{mark}{ending}", :bare)
+    }
+  }
+}
+
 const pieces: List<Text> = ["t", "s", "a", "o", "oh", "ˈ", "%", ".", "-", " "]
 
 type Piece = Size where it < pieces.size
@@ -386,8 +439,8 @@ test "in any jumble of symbols, no sound or unknown symbol is lost" (
   rules: Rules,
   marks: List<Mark>,
 ) {
-  // With no pairs, each sound comes back as itself.
-  scheme = Scheme { ..scheme_of(rules), vowel_pairs: [] }
+  // With no pairs or syllabic forms, each sound comes back as itself.
+  scheme = Scheme { ..scheme_of(rules), vowel_pairs: [], syllabic_forms: [] }
   unknown = marks.filter(mark => mark is :click | :dental).map(mark => mark.symbol)
   respelling = Respeller(scheme)
       .respell(marks.map(mark => mark.symbol).join("")) catch respell.TranscriptionError(error) {
