@@ -5,6 +5,7 @@ pub module
 part core/promises, proofs/respell
 
 import unicode
+import ./core/entries { Variant }
 import ./core/inventory { Inventory }
 import ./core/misleading
 import ./core/pairs
@@ -29,11 +30,15 @@ pub type ParseError = scheme.ParseError
 pub type LineProblem = scheme.LineProblem
 pub type SchemeError = inventory.SchemeError
 pub type TranscriptionError = transcription.TranscriptionError
+pub type EntryError = entries.EntryError
 pub type UnknownSymbol = transcription.UnknownSymbol
 
 pub type Respeller { inventory: Inventory }
 
 pub data Respelling { text: Text, key: List<SpelledSound>, words: List<List<Syllable>> }
+
+// The text is the readings' texts joined by " or ", and the key covers them all.
+pub data Entry { text: Text, key: List<SpelledSound>, readings: List<Respelling> }
 
 pub data Syllable {
   sounds: List<SpelledSound>,
@@ -112,7 +117,40 @@ pub fn Respeller.respell(self, text: Str) -> Respelling fails TranscriptionError
   Respelling { text: hyphenated.join(" "), key: key_for(sounds), words }
 }
 
-// Returns one key for a whole directory or glossary, sorted by spelling.
+// Respells an entry as a dictionary prints it, such as "/ˈiːðər/, /ˈaɪðər/".
+pub fn Respeller.respell_entry(self, text: Str) -> Entry fails EntryError {
+  variants = entries.variants_of(text, @inventory)
+  readings = without_repeats(variants.flat_map(variant => @readings_of(variant)))
+  Entry {
+    text: readings.map(reading => reading.text).join(" or "),
+    key: key_for(readings.flat_map(reading => reading.key)),
+    readings,
+  }
+}
+
+fn Respeller.readings_of(self, variant: Variant) -> List<Respelling> {
+  full = @respell(variant.full) catch reason {
+    if reason is :empty { fail EntryError.empty_variant(variant.offset) }
+    fail EntryError.refused_variant(variant.offset, reason)
+  }
+
+  [full]
+}
+
+// Keeps the first reading with each text.
+fn without_repeats(take readings: List<Respelling>) -> List<Respelling> {
+  var kept = List<Respelling>(), shown = Set<Text>()
+  for reading in take readings {
+    if shown.has(reading.text) { continue }
+    shown.add(reading.text)
+    kept.push(reading)
+  }
+
+  kept
+}
+
+// Returns one key for a whole directory or glossary, sorted by spelling. For entries, pass all of
+// their readings.
 pub fn combined_key(respellings: [Respelling]) -> List<SpelledSound> {
   // It has every line of every key once, and nothing else.
   claim every respelling in respellings {

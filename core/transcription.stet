@@ -80,8 +80,7 @@ pub fn tokens_of(transcription: Str, symbols: Symbols) -> List<Token> {
   symbols.scan(without_brackets(glyph_keys(glyphs(transcription)), symbols))
 }
 
-// Turns the slashes or square brackets around a whole transcription into spaces, unless the table
-// gives either one a meaning.
+// Turns the brackets around a whole transcription into spaces.
 fn without_brackets(take keys: List<Text>, symbols: Symbols) -> List<Text> {
   claim result.size == (old keys).size
   claim every at, key in old keys {
@@ -91,15 +90,25 @@ fn without_brackets(take keys: List<Text>, symbols: Symbols) -> List<Text> {
         and symbols.meaning_of([key]) is none)
   }
 
-  first = keys.find_where(key => key != " ") else return keys
-  last = keys.find_last_where(key => key != " ") else return keys
-  is_pair = first < last and (keys[first], keys[last]) is ("/", "/") | ("[", "]")
-  if is_pair and [first, last].all(at => symbols.meaning_of(keys[at..at + 1]) is none) {
+  if outer_brackets(keys, symbols) is some((first, last)) {
     keys[first] = " "
     keys[last] = " "
   }
 
   keys
+}
+
+// Finds the slashes or square brackets around all of these, unless the table gives either one a
+// meaning.
+pub fn outer_brackets(keys: [Text], symbols: Symbols) -> (Size, Size)? {
+  first = try keys.find_where(key => key != " ")
+  last = try keys.find_last_where(key => key != " ")
+  is_pair = first < last and (keys[first], keys[last]) is ("/", "/") | ("[", "]")
+  if is_pair and [first, last].all(at => symbols.meaning_of(keys[at..at + 1]) is none) {
+    return (first, last)
+  }
+
+  none
 }
 
 fn words_of(tokens: [Token], written: [Text]) -> List<List<Phone>> {

@@ -1,0 +1,98 @@
+// Respells entries as dictionaries print them.
+
+import respell { Entry, EntryError, Respeller, Scheme, SpelledSound, UnknownSymbol }
+
+fn entry(text: Str) -> Entry { Respeller(respell.english()).respell_entry(text) }
+
+fn lines_of(key: [SpelledSound]) -> List<Text> { key.map(line => "{line}") }
+
+// Each unknown symbol, and its offset.
+fn unknown_in(text: Str) -> List<(Text, Size)> {
+  _ = entry(text) catch EntryError(:unknown_symbols(found)) {
+    return found.map(one => (one.symbol, one.offset))
+  }
+
+  []
+}
+
+// What an entry gives, or why it's refused, with these lines added to the English scheme.
+fn said_with(lines: Str, text: Str) -> Text {
+  var scheme = respell.english()
+  added = Scheme.parse(lines)
+  scheme.sounds.extend(added.sounds)
+  scheme.primary_stress = added.primary_stress
+  scheme.secondary_stress = added.secondary_stress
+  respeller = Respeller(scheme)
+  respeller.respell_entry(text).text catch error { "{error}" }
+}
+
+fn said(text: Str) -> Text { said_with("", text) }
+
+test "variants are joined by or, and share a key in order of first use" {
+  either = entry(each("/ˈiːðər/, /ˈaɪðər/", "/ˈiːðər; ˈaɪðər/", "ˈiːðər, ˈaɪðər"))
+  expect either.text == "EE-dher or EYE-dher"
+  expect either.readings.map(reading => reading.text) == ["EE-dher", "EYE-dher"]
+  expect lines_of(either.key)
+    == ["ee: ee in see", "dh: th in this", "er: er in letter", "eye: i in time"]
+}
+
+test "brackets go around the whole entry or around its variants" {
+  text = each(" [ i, u; ə ] ", "[i], /u/; [ə]", "/i/, u, /ə/", "i,\u{a0}/u/,\nə")
+  expect said(text) == "ee or oo or uh"
+}
+
+test "any other bracket is an unknown symbol" {
+  expect unknown_in("[/i/, /u/]") == [("/", 1), ("/", 3), ("/", 6), ("/", 8)]
+  expect unknown_in("/i/, u/") == [("/", 6)]
+  expect unknown_in("/i, /u/") == [("/", 0)]
+  expect unknown_in("/i, u]") == [("/", 0), ("]", 5)]
+}
+
+test "a reading with the text of an earlier one is left out, and so are its lines of the key" {
+  button = entry("/ˈbʌtən/, /ˈbʌtn̩/")
+  expect button.text == "BUT-uhn"
+  expect lines_of(button.key)
+    == ["b: b in bed", "u: u in cup", "t: t in top", "uh: a in about", "n: n in net"]
+  expect said("i, u, iː, ˈi") == "ee or oo or EE"
+}
+
+test "an entry's unmarked consonants are syllabic as a transcription's are" {
+  text = each("/ˈteɪbl/", "/ˈteɪ.bl/", "/ˈpeɪʃnt/", "/ˈwɪmbldən/", "/ˈbʌtnˌhoʊl/", "/ˈhɪmnl/")
+  plain = Respeller(respell.english()).respell(text)
+  expect entry(text) == Entry { text: plain.text, key: plain.key, readings: [plain] }
+}
+
+test "a glossary's entries have one key" {
+  glossary = [entry("/ˈiːðər, ˈaɪðər/"), entry("/ˈðiː/")]
+  key = respell.combined_key(glossary.flat_map(one => one.readings))
+  expect key.map(line => line.letters) == ["dh", "ee", "er", "eye"]
+}
+
+test "a comma or semicolon with no space after it is an unknown symbol" {
+  expect unknown_in("/ˈʃeɪk,spɪə/") == [(",", 9)]
+  expect unknown_in("/i;/") == [(";", 2)]
+}
+
+test "every unknown symbol is reported with its place in the entry, before any other fault" {
+  expect unknown_in("/ˈiːðər, ˈaɪ-/") == [("-", 18)]
+  expect unknown_in("t, , ɾa, aɾ") == [("ɾ", 5), ("ɾ", 11)]
+}
+
+test "an empty or refused variant refuses the entry" {
+  expect entry(each("", "//", ", i", "/; i/")) fails :empty_variant(0)
+  expect entry(each("i, , u", "i, ", "i, //")) fails :empty_variant(3)
+  expect entry("/i, , u/") fails :empty_variant(4)
+  expect entry("/i, st, uˈ/") fails :refused_variant(4, :no_vowel("st"))
+}
+
+test said {
+  "/i, ɾa/" => "not in the table: “ɾ” (U+027E) at byte 4"
+  "i, , u"  => "the variant at byte 3 is empty"
+  "i, uˈ"   => "in the variant at byte 3, a stress mark in “uˈ” has no syllable of its own"
+}
+
+test "a comma or semicolon that's listed on its own is no separator" {
+  expect said_with("consonant , | q | q", "i, u; ə") == "eeq oo or uh"
+  expect said_with("consonant t, | q | q", "it, ut,u") == "eet or oo-qoo"
+  expect said_with("consonant / | q | q", "/i, u/") == "qee or ooq"
+}
