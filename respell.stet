@@ -117,7 +117,7 @@ pub fn Respeller.respell(self, text: Str) -> Respelling fails TranscriptionError
   Respelling { text: hyphenated.join(" "), key: key_for(sounds), words }
 }
 
-// Respells an entry as a dictionary prints it, such as "/ˈiːðər/, /ˈaɪðər/".
+// Respells an entry as a dictionary prints it, such as "/ˈiːðə(r)/, /ˈaɪðə(r)/".
 pub fn Respeller.respell_entry(self, text: Str) -> Entry fails EntryError {
   variants = entries.variants_of(text, @inventory)
   readings = without_repeats(variants.flat_map(variant => @readings_of(variant)))
@@ -128,13 +128,16 @@ pub fn Respeller.respell_entry(self, text: Str) -> Entry fails EntryError {
   }
 }
 
+// Returns the full reading, and then any short one that isn't refused.
 fn Respeller.readings_of(self, variant: Variant) -> List<Respelling> {
   full = @respell(variant.full) catch reason {
     if reason is :empty { fail EntryError.empty_variant(variant.offset) }
     fail EntryError.refused_variant(variant.offset, reason)
   }
 
-  [full]
+  if variant.short == variant.full { return [full] }
+  short = @respell(variant.short) catch _ { return [full] }
+  [full, short]
 }
 
 // Keeps the first reading with each text.

@@ -3,12 +3,15 @@
 // Each is plain text, which is then read from scratch, so it's respelled just as if it were typed.
 
 import ./inventory { Inventory }
-import ./symbols { Symbols, Token, glyph_keys, glyphs }
+import ./symbols { Symbols, Token, glyph_keys, glyphs, keys_of }
 import ./transcription { TranscriptionError, UnknownSymbol, outer_brackets, tokens_of }
 
 // Each offset counts bytes from the start of the entry.
 pub type EntryError =
   | unknown_symbols(List<UnknownSymbol>)
+  | empty_parentheses(Size)
+  | nested_parenthesis(Size)
+  | unmatched_parenthesis(Size)
   | empty_variant(Size)
   | refused_variant(Size, TranscriptionError)
 
@@ -17,14 +20,18 @@ pub EntryError is Shown {
     match self {
       :unknown_symbols(found) =>
         "not in the table: {found.map(each => "{each} at byte {each.offset}").join(", ")}"
+      :empty_parentheses(offset) => "the parentheses at byte {offset} are empty"
+      :nested_parenthesis(offset) => "the parenthesis at byte {offset} is inside another pair"
+      :unmatched_parenthesis(offset) =>
+        "the parenthesis at byte {offset} has no match in its variant"
       :empty_variant(offset) => "the variant at byte {offset} is empty"
       :refused_variant(offset, reason) => "in the variant at byte {offset}, {reason}"
     }
   }
 }
 
-// Where a variant begins in its entry, and the transcription of its reading.
-pub data Variant { offset: Size, full: Text }
+// Where a variant begins in its entry, and the transcriptions of its two readings.
+pub data Variant { offset: Size, full: Text, short: Text }
 
 // A glyph that the entry is read as, and the offset of what was written for it.
 type Piece { text: Text, key: Text, offset: Size }
@@ -32,12 +39,15 @@ type Piece { text: Text, key: Text, offset: Size }
 // A variant that hasn't been written out yet.
 type Draft { offset: Size, pieces: List<Piece> }
 
+// What one pair of parentheses holds, or a stretch of a variant that's outside them.
+type Part { text: Text, is_optional: Bool }
+
 pub fn variants_of(entry: Str, inventory: Inventory) -> List<Variant> {
   symbols = inventory.symbols
   written = pieces_of(entry)
   drafts = drafts_of(written, entry.size, symbols)
 
-  unknown = Set.of(drafts.flat_map(draft => unknown_offsets(draft.pieces, symbols)))
+  unknown = Set.of(drafts.flat_map(draft => unknown_offsets(draft, symbols)))
   if not unknown.is_empty() {
     found = written.filter(piece => unknown.has(piece.offset))
     fail EntryError.unknown_symbols(found.map(piece => UnknownSymbol {
@@ -46,7 +56,11 @@ pub fn variants_of(entry: Str, inventory: Inventory) -> List<Variant> {
     }))
   }
 
-  drafts.map(draft => Variant { offset: draft.offset, full: text_of(draft.pieces) })
+  drafts.map(draft => {
+    parts = parts_of(draft.pieces, symbols)
+    full = parts.map(part => part.text).join("")
+    Variant { offset: draft.offset, full, short: short_reading(parts, full, inventory) }
+  })
 }
 
 fn pieces_of(text: Str) -> List<Piece> {
@@ -110,12 +124,72 @@ fn brackets_of(pieces: [Piece], symbols: Symbols) -> (Size, Size)? {
   outer_brackets(pieces.map(piece => piece.key), symbols)
 }
 
-// Returns the offset in the entry of whatever is an unknown symbol in this reading.
-fn unknown_offsets(reading: [Piece], symbols: Symbols) -> List<Size> {
+// Returns the offset in the entry of whatever is an unknown symbol in a variant's full reading,
+// whether or not its parentheses match.
+fn unknown_offsets(draft: Draft, symbols: Symbols) -> List<Size> {
+  reading = draft.pieces.filter(piece => not is_parenthesis(piece, symbols))
   origins = reading.flat_map(piece => List.filled(piece.text.size, piece.offset))
   tokens_by_bytes(text_of(reading), symbols)
     .filter(token => token.meaning is none)
     .flat_map(token => origins[token.start..token.end])
+}
+
+fn is_parenthesis(piece: Piece, symbols: Symbols) -> Bool {
+  piece.key is "(" | ")" and not is_listed("(", symbols) and not is_listed(")", symbols)
+}
+
+fn parts_of(pieces: [Piece], symbols: Symbols) -> List<Part> {
+  var parts = List<Part>(), text = "", opened_at: Size? = none
+  for piece in pieces {
+    if not is_parenthesis(piece, symbols) {
+      text.add(piece.text)
+    } else if piece.key == "(" {
+      if opened_at is not none { fail EntryError.nested_parenthesis(piece.offset) }
+      opened_at = piece.offset
+      parts.push(Part { text: replace(edit text, ""), is_optional: false })
+    } else {
+      opening = opened_at.take() else fail EntryError.unmatched_parenthesis(piece.offset)
+      if text.is_empty() { fail EntryError.empty_parentheses(opening) }
+      parts.push(Part { text: replace(edit text, ""), is_optional: true })
+    }
+  }
+
+  if opened_at is some(opening) { fail EntryError.unmatched_parenthesis(opening) }
+  parts.push(Part { text, is_optional: false })
+  parts
+}
+
+// Leaves out the optional parts. A vowel before a loose consonant stays, or Helen would be HELN.
+fn short_reading(parts: [Part], full: Str, inventory: Inventory) -> Text {
+  if not parts.any(part => part.is_optional) { return full }
+
+  loose = loose_offsets(full, inventory)
+  var short = "", end: Size = 0
+  for part in parts {
+    end += part.text.size
+    if not part.is_optional or (loose.has(end) and is_one_vowel(part.text, inventory.symbols)) {
+      short.add(part.text)
+    }
+  }
+
+  short
+}
+
+// Returns where each loose consonant begins in a transcription.
+fn loose_offsets(text: Str, inventory: Inventory) -> Set<Size> {
+  tokens = tokens_by_bytes(text, inventory.symbols)
+  marked = inventory.syllabics.mark(tokens)
+  var offsets = Set<Size>()
+  for at, token in tokens {
+    if inventory.syllabics.is_loose(token, marked[at + 1..]) { offsets.add(token.start) }
+  }
+
+  offsets
+}
+
+// This takes a part alone, since in its reading the r of "ɑː(r)" is the end of a vowel too.
+fn is_one_vowel(text: Str, symbols: Symbols) -> Bool {
+  symbols.meaning_of(keys_of(text)) is some(:sound(_, :vowel | :short_vowel))
 }
 
 // The tokens of a transcription, with their ends counted in bytes and not in glyphs.

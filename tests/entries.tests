@@ -86,6 +86,9 @@ test "an empty or refused variant refuses the entry" {
 }
 
 test said {
+  "i()"     => "the parentheses at byte 1 are empty"
+  "i(t(s))" => "the parenthesis at byte 3 is inside another pair"
+  "i)"      => "the parenthesis at byte 1 has no match in its variant"
   "/i, ɾa/" => "not in the table: “ɾ” (U+027E) at byte 4"
   "i, , u"  => "the variant at byte 3 is empty"
   "i, uˈ"   => "in the variant at byte 3, a stress mark in “uˈ” has no syllable of its own"
@@ -95,4 +98,69 @@ test "a comma or semicolon that's listed on its own is no separator" {
   expect said_with("consonant , | q | q", "i, u; ə") == "eeq oo or uh"
   expect said_with("consonant t, | q | q", "it, ut,u") == "eet or oo-qoo"
   expect said_with("consonant / | q | q", "/i, u/") == "qee or ooq"
+}
+
+test "a variant is read with all of its optional parts, and then with none" {
+  expect said("/ˈlɛtə(r)/") == "LET-er or LET-uh"
+  expect said("/ˈkɑː(r)l/") == "KARL or KAHL"
+  expect said("/ˈn(j)uːz/, /ˈnuːs/") == "NYOOZ or NOOZ or NOOSS"
+  expect said("/ˈn(j)uːtə(r)/") == "NYOO-ter or NOO-tuh"
+  expect said("/(ðə) ˈheɪɡ/") == "dhuh HAYG or HAYG"
+  expect said("/ˈaɪs( )ˌkriːm/") == "EYESS kreem or EYESS-kreem"
+}
+
+test "the short reading keeps a vowel that a loose consonant follows" {
+  expect said("/ˈhɛl(ə)n/") == "HEL-uhn"
+  expect said("/ˈfæm(ɪ)li/") == "FAM-ih-lee or FAM-lee"
+  expect said("/ˈsɛv(ə)r(ə)l/") == "SEV-er-uhl or SEV-ruhl"
+  expect said("/ˈpæt(ər)n, ˈhɛl(ɪ)n.ə/") == "PAT-ern or HEL-in-uh"
+}
+
+test "a consonant isn't loose before one that's read as syllabic" {
+  expect said("/ˈneɪʃ(ə)nl/") == "NAY-shuh-nuhl or NAYSH-nuhl"
+}
+
+test "it keeps no other part" {
+  expect said("/ˈhɛl(əs)n/") == "HEL-uh-suhn or HELN"
+  expect said("/ˈhɛl(ɪə)n/") == "HEL-ih-uhn or HELN"
+  expect said("/ˈhɛl(n̩)m/") == "HEL-uhnm or HELM"
+  expect said("/ˈhɛl(ə)t/") == "HEL-uht or HELT"
+  expect said("/ˈhɛl(ə).nti/") == "HEL-uhn-tee or HELN-tee"
+}
+
+test "a short reading is left out if it's refused, or has the text of an earlier reading" {
+  expect said("/ˈhɪs.t(ə)r.i/") == "HISS-ter-ee"
+  expect said("/(ˈiː)/, /ˈb(u)ːt/") == "EE or BOOT"
+  expect said("/ˈbɪə(r)/") == "BEER"
+  expect said("/ˈlɛtə, ˈlɛtə(r)/") == "LET-uh or LET-er"
+}
+
+test "an unknown symbol in an optional part is reported, even if the parentheses are wrong" {
+  expect unknown_in("/ˈbʌ(ʔ)n/, /ˈbʌɾn/") == [("ʔ", 7), ("ɾ", 20)]
+  expect unknown_in("i(), ((ʔ") == [("ʔ", 7)]
+  expect unknown_in("ʔi(t)") == [("ʔ", 0)]
+  expect unknown_in("bl(\u{329})") == [("(\u{329}", 2)]
+}
+
+test "parentheses can't be empty, nested or unmatched within a variant" {
+  expect entry("/ˈlɛtə(r/") fails :unmatched_parenthesis(9)
+  expect entry("i, ut)") fails :unmatched_parenthesis(5)
+  expect entry("i(t, u)") fails :unmatched_parenthesis(1)
+  expect entry("i, u()") fails :empty_parentheses(4)
+  expect entry("i, u((t))") fails :nested_parenthesis(5)
+  expect entry("st, , u(") fails :unmatched_parenthesis(7)
+}
+
+test "a refused full reading refuses the entry, even if the short one would do" {
+  expect entry("/i(.t)/") fails :refused_variant(0, :no_vowel("i.t"))
+}
+
+test "listing either parenthesis on its own turns off optional parts" {
+  clicks = Respeller(Scheme.parse("consonant ( | tsk | a click\nvowel a | ah | a in spa"))
+  expect clicks.respell_entry("(a, a").text == "tskah or ah"
+  expect clicks.respell_entry("(a)") fails :unknown_symbols([
+    UnknownSymbol { symbol: ")", offset: 2 },
+  ])
+  expect said_with("consonant ) | q | q", "i(t)") == "not in the table: “(” (U+0028) at byte 1"
+  expect said_with("consonant (t) | q | q", "i(t)") == "eet or ee"
 }
