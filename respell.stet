@@ -19,6 +19,7 @@ pub type Scheme = scheme.Scheme
 pub type Sound = scheme.Sound
 pub type VowelPair = scheme.VowelPair
 pub type SyllabicForm = scheme.SyllabicForm
+pub type StandIn = scheme.StandIn
 pub type Kind = phones.Kind
 pub type Stress = phones.Stress
 pub type Spelling = positions.Spelling

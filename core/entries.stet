@@ -45,7 +45,7 @@ type Part { text: Text, is_optional: Bool }
 pub fn variants_of(entry: Str, inventory: Inventory) -> List<Variant> {
   symbols = inventory.symbols
   written = pieces_of(entry)
-  drafts = drafts_of(written, entry.size, symbols)
+  drafts = drafts_of(with_stand_ins(written, inventory), entry.size, symbols)
 
   unknown = Set.of(drafts.flat_map(draft => unknown_offsets(draft, symbols)))
   if not unknown.is_empty() {
@@ -82,6 +82,22 @@ fn offsets_of(texts: [Text]) -> List<Size> {
 }
 
 fn text_of(pieces: [Piece]) -> Text { pieces.map(piece => piece.text).join("") }
+
+// A separator is left alone, so a scheme may read a comma as ˌ and still have variants.
+fn with_stand_ins(written: [Piece], inventory: Inventory) -> List<Piece> {
+  var read = List<Piece>()
+  for at, piece in written {
+    if inventory.stand_ins.get(piece.key) is some(text)
+        and not is_listed(piece.key, inventory.symbols)
+        and not is_separator(written, at, inventory.symbols) {
+      read.append(pieces_of(text).map(each => Piece { ..each, offset: piece.offset }))
+    } else {
+      read.push(piece)
+    }
+  }
+
+  read
+}
 
 // Splits an entry of this many bytes at its separators.
 fn drafts_of(pieces: [Piece], size: Size, symbols: Symbols) -> List<Draft> {

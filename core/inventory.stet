@@ -6,7 +6,7 @@ import ./misleading { Avoider, Misleading }
 import ./pairs { Pairs }
 import ./phones { Kind }
 import ./positions { Position, is_complete }
-import ./scheme { Scheme, Sound, VowelPair }
+import ./scheme { Scheme, Sound, StandIn, VowelPair }
 import ./syllabics { Syllabics }
 import ./syllables { Onsets }
 import ./symbols { Meaning, Symbols, is_written, keys_of }
@@ -18,6 +18,7 @@ pub type Inventory {
   pub readonly pairs: Pairs,
   pub readonly onsets: Onsets,
   pub readonly avoider: Avoider,
+  pub readonly stand_ins: Map<Text, Text>,  // By the key of each one's glyph.
 }
   // Whatever sound a word has, it can be spelled wherever it is.
   claim every sound in @sounds {
@@ -46,6 +47,7 @@ pub type SchemeError =
   | not_a_consonant(Text)
   | not_a_vowel(Text)
   | not_syllabic(Text)
+  | invalid_stand_in(Text)
 
 pub SchemeError is Shown {
   fn text(self) -> Text {
@@ -62,6 +64,7 @@ pub SchemeError is Shown {
       :not_a_consonant(symbol) => "“{symbol}” isn't one of the table's consonants"
       :not_a_vowel(symbol) => "“{symbol}” isn't one of the table's vowels"
       :not_syllabic(symbol) => "“{symbol}” isn't one of the table's syllabic consonants"
+      :invalid_stand_in(character) => "“{character}” isn't one character, or stands in for nothing"
     }
   }
 }
@@ -76,7 +79,8 @@ pub fn Inventory.new(scheme: Scheme) -> Inventory {
     scheme.misleading.map(one => Misleading { ..one, letters: checked_letters(one.letters) })
   pairs = pairs_of(scheme, symbols)
   syllabics = syllabics_of(scheme, symbols)
-  Inventory { sounds, symbols, syllabics, pairs, onsets, avoider: Avoider(sequences) }
+  stand_ins = stand_ins_of(scheme)
+  Inventory { sounds, symbols, syllabics, pairs, onsets, avoider: Avoider(sequences), stand_ins }
 }
 
 fn checked_sound(take sound: Sound) -> Sound {
@@ -148,12 +152,15 @@ fn define(edit symbols: Symbols, written: [Text], meaning: Meaning) {
   claim only_gains(symbols, old symbols, written, meaning)
 
   for symbol in written {
-    chars = symbol.char_list()
-    if chars.is_empty() or is_diacritic(chars[0]) or chars.any(char => char.is_space()) {
-      fail SchemeError.invalid_symbol(symbol)
-    }
-
+    check_symbol(symbol)
     if not symbols.add(symbol, meaning) { fail SchemeError.duplicate_symbol(symbol) }
+  }
+}
+
+fn check_symbol(symbol: Str) {
+  chars = symbol.char_list()
+  if chars.is_empty() or is_diacritic(chars[0]) or chars.any(char => char.is_space()) {
+    fail SchemeError.invalid_symbol(symbol)
   }
 }
 
@@ -244,6 +251,19 @@ fn consonant_of(symbol: Str, symbols: Symbols) -> Size {
     some(:sound(sound, :consonant)) => sound
     else => fail SchemeError.not_a_consonant(symbol)
   }
+}
+
+// A stand-in may be a symbol too, so that a user can give the English scheme's ' a meaning.
+fn stand_ins_of(scheme: Scheme) -> Map<Text, Text> {
+  var texts = Map<Text, Text>()
+  for StandIn { character, text } in scheme.stand_ins {
+    check_symbol(character)
+    [key] = keys_of(character) else fail SchemeError.invalid_stand_in(character)
+    if text.is_empty() { fail SchemeError.invalid_stand_in(character) }
+    if texts.get_or_insert(key, text) != text { fail SchemeError.duplicate_symbol(character) }
+  }
+
+  texts
 }
 
 pub spec fn Inventory.has_sound(self, index: Int, kind: Kind) -> Bool {

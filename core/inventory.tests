@@ -55,6 +55,16 @@ test "a consonant has one syllabic form, which is a syllabic consonant" {
     == "“{other}” isn't one of the table's syllabic consonants"
 }
 
+test "a stand-in is one character, for one text that isn't empty" {
+  expect inventory_with("stand_in é | a\nstand_in e\u{301} | a\nstand_in t | s").stand_ins.size == 2
+  expect inventory_with("stand_in é | a\nstand_in e\u{301} | t") fails :duplicate_symbol(_)
+  expect inventory_with("stand_in \u{301} | a") fails :invalid_symbol(_)
+  expect complaint_about("stand_in xy | a") == "“xy” isn't one character, or stands in for nothing"
+
+  scheme = Scheme { sounds: [], stand_ins: [StandIn { character: "x", text: "" }] }
+  expect Inventory(scheme) fails :invalid_stand_in("x")
+}
+
 test "a symbol has one meaning" {
   expect inventory_with("vowel a | a | cat") fails :duplicate_symbol("a")
   expect inventory_with("syllable_break t") fails :duplicate_symbol("t")

@@ -20,6 +20,9 @@ pub data VowelPair { first: Text, second: Text, joined: Text }
 // off. Each is given by one of its symbols. README.md has the rule.
 pub data SyllabicForm { plain: Text, syllabic: Text }
 
+// One character, with any diacritics, that an entry reads as this text.
+pub data StandIn { character: Text, text: Text }
+
 pub data Scheme {
   sounds: List<Sound>,
   // The groups of consonants that may begin a syllable, in phonetic symbols.
@@ -35,6 +38,7 @@ pub data Scheme {
   // An unmarked consonant stays plain before these with no break between, or after these.
   never_syllabic_before: List<Text> = [],
   never_syllabic_after: List<Text> = [],
+  stand_ins: List<StandIn> = [],
 }
 
 pub data ParseError { line_number: Size, problem: LineProblem }
@@ -45,6 +49,7 @@ pub type LineProblem =
   | wrong_columns
   | wrong_pair
   | wrong_form
+  | wrong_stand_in
 
 pub ParseError is Shown {
   fn text(self) -> Text {
@@ -54,6 +59,7 @@ pub ParseError is Shown {
       :wrong_columns => "a sound is written as KIND SYMBOLS | SPELLINGS | EXAMPLE"
       :wrong_pair => "a pair is written as vowel_pair FIRST SECOND | JOINED"
       :wrong_form => "a syllabic form is written as syllabic_form PLAIN | SYLLABIC"
+      :wrong_stand_in => "a stand-in is written as stand_in CHARACTER | TEXT"
     }
   }
 }
@@ -85,6 +91,7 @@ fn Scheme.add_line(edit self, line: Str) {
     "syllabic_form" => @syllabic_forms.push(parse_form(rest))
     "never_syllabic_before" => @never_syllabic_before.extend(rest)
     "never_syllabic_after" => @never_syllabic_after.extend(rest)
+    "stand_in" => @stand_ins.push(parse_stand_in(rest))
     else => {
       kind = Kind.from_name(keyword) else fail LineProblem.unknown_keyword(keyword)
       @sounds.push(parse_sound(kind, rest))
@@ -111,6 +118,11 @@ fn parse_pair(words: [Text]) -> VowelPair {
 fn parse_form(words: [Text]) -> SyllabicForm {
   [plain, "|", syllabic] = words else fail LineProblem.wrong_form
   SyllabicForm { plain, syllabic }
+}
+
+fn parse_stand_in(words: [Text]) -> StandIn {
+  [character, "|", _, ..] = words else fail LineProblem.wrong_stand_in
+  StandIn { character, text: words[2..].join(" ") }
 }
 
 fn parse_spelling(word: Str) -> Spelling {

@@ -14,6 +14,8 @@ test "each kind of line is read" {
     syllabic_form l | l̩
     never_syllabic_before w j
     never_syllabic_after l r
+    stand_in ᵊ | (ə)
+    stand_in & | ən d
     """
 
   expect Scheme.parse(text) == Scheme {
@@ -35,6 +37,7 @@ test "each kind of line is read" {
     syllabic_forms: [SyllabicForm { plain: "l", syllabic: "l̩" }],
     never_syllabic_before: ["w", "j"],
     never_syllabic_after: ["l", "r"],
+    stand_ins: [StandIn { character: "ᵊ", text: "(ə)" }, StandIn { character: "&", text: "ən d" }],
   }
 }
 
@@ -70,5 +73,6 @@ test complaint_about {
   "vowel a | ah | spa | x" => "line 1: a sound is written as KIND SYMBOLS | SPELLINGS | EXAMPLE"
   "vowel_pair ia | e"      => "line 1: a pair is written as vowel_pair FIRST SECOND | JOINED"
   "syllabic_form l m | l̩"  => "line 1: a syllabic form is written as syllabic_form PLAIN | SYLLABIC"
+  "stand_in ᵊ |"           => "line 1: a stand-in is written as stand_in CHARACTER | TEXT"
   "vowel_pair i a u e"     => "line 1: a pair is written as vowel_pair FIRST SECOND | JOINED"
 }

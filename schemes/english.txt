@@ -71,6 +71,13 @@ syllabic_form n | n̩
 never_syllabic_before w j
 never_syllabic_after l r w j
 
+# What an entry may have in place of the symbols and marks above.
+stand_in ᵊ | (ə)
+stand_in ʳ | (r)
+stand_in ' | ˈ
+stand_in : | ː
+stand_in t̬ | t
+
 clusters pl bl kl ɡl fl sl pr br tr dr kr ɡr fr θr ʃr tw dw kw ɡw sw θw
 clusters pj bj tj dj kj ɡj mj nj fj vj hj
 clusters sp st sk sm sn sf spl spr str skr skw spj stj skj

@@ -21,7 +21,7 @@ fn said_with(lines: Str, text: Str) -> Text {
   added = Scheme.parse(lines)
   scheme.sounds.extend(added.sounds)
   scheme.primary_stress = added.primary_stress
-  scheme.secondary_stress = added.secondary_stress
+  scheme.stand_ins.extend(added.stand_ins)
   respeller = Respeller(scheme)
   respeller.respell_entry(text).text catch error { "{error}" }
 }
@@ -163,4 +163,51 @@ test "listing either parenthesis on its own turns off optional parts" {
   ])
   expect said_with("consonant ) | q | q", "i(t)") == "not in the table: “(” (U+0028) at byte 1"
   expect said_with("consonant (t) | q | q", "i(t)") == "eet or ee"
+}
+
+test "the English scheme's stand-ins are read as their text" {
+  expect said("/ˈlet̬.əʳ/") == "LET-er or LET-uh"
+  expect said("/'bi:t/") == "BEET"
+  expect said("/ˈteɪ.bᵊl/") == "TAY-buhl"
+  expect said("/ˈhɪs.tᵊr.i/") == "HISS-ter-ee"
+  expect respell.english().stand_ins.map(one => "{one.character} {one.text}")
+    == ["ᵊ (ə)", "ʳ (r)", "' ˈ", ": ː", "t̬ t"]
+}
+
+test "a plain transcription has no variants, optional parts or stand-ins" {
+  text = each("/ˈlɛtə(r)/", "/ˈlet̬.əʳ/", "/ˈkɑː(r)l/", "/'bi:t/", "/ˈiːðər, ˈaɪðər/")
+  expect Respeller(respell.english()).respell(text) fails :unknown_symbols(_)
+}
+
+test "a fault in or after a stand-in is reported once, as it was written" {
+  expect unknown_in("/'bɪ:d/") == [(":", 5)]
+  expect unknown_in("/'ʃeɪk,spɪə/") == [(",", 8)]
+  expect unknown_in("t̬ᵊɾ, t̬̪a") == [("ɾ", 6), ("t̬̪", 10)]
+  expect said_with("stand_in ! | ʔaʔ", "t!") == "not in the table: “!” (U+0021) at byte 1"
+  expect entry("'lɛt(əʳ)") fails :nested_parenthesis(8)
+}
+
+test "a stand-in's text isn't replaced again" {
+  expect said_with("stand_in ! | i:", "t!") == "not in the table: “!” (U+0021) at byte 1"
+  expect said_with("stand_in ! | !", "ti!") == "not in the table: “!” (U+0021) at byte 2"
+}
+
+test "a character that's listed on its own is no stand-in" {
+  expect said_with("consonant ' | q | q", "'bi:t") == "qbeet"
+  expect said_with("primary_stress :", "b:it") == "BEET"
+  expect said_with("consonant t' | q | q", "t'a") == "TA"
+}
+
+test "a stand-in matches however its accent is encoded" {
+  expect said_with("stand_in é | ˈeɪ", each("dé", "de\u{301}")) == "DAY"
+}
+
+test "a stand-in's text is read as if it were typed" {
+  expect said_with("stand_in = | \u{329}", "ˈfɪlm=") == "FIL-uhm"
+  expect said_with("stand_in ⟨ | [\nstand_in ⟩ | ]", "⟨i, u⟩") == "ee or oo"
+  expect said_with("stand_in ~ | ;", "i ~ u") == "ee or oo"
+}
+
+test "a comma that's a stand-in still separates variants" {
+  expect said_with("stand_in , | ˌ", "/'ʃeɪk,spɪə, 'i/") == "SHAYK-speer or EE"
 }
