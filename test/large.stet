@@ -24,6 +24,19 @@ fn main() {
   syllabics = respeller.respell("ˈɪ{"t.n".repeat(count)}")
   confirm(syllabics.words[0].size == count + 1, "a long run of unmarked syllabic consonants")
 
+  variants = respeller.respell_entry("/{"'lɛtᵊʳ, ".repeat(count)}ˈiː/")
+  confirm(variants.text == "LET-er or LET or EE", "an entry of many variants")
+
+  distinct = List.filled_by(count, at => at.to_radix(2, 1).replace("0", "ti").replace("1", "u"))
+  confirm(respeller.respell_entry(distinct.join("; ")).readings.size == count, "many readings")
+
+  optional = respeller.respell_entry("ˈsɛvᵊrᵊl".repeat(count))
+  confirm("{optional.readings[1].text}-" == "SEV-ruhl-".repeat(count), "many optional parts")
+
+  _ = respeller.respell_entry("(ʘ), ".repeat(count)) catch error {
+    confirm(error is :unknown_symbols(found) and found.size == count, "many unknown variants")
+  }
+
   _ = respeller.respell("ʘ".repeat(count)) catch error {
     confirm(error is :unknown_symbols(found) and found.size == count, "many unknown symbols")
     return
