@@ -114,37 +114,85 @@ pub fn Respeller.respell(self, text: Str) -> Respelling fails TranscriptionError
   proof words_keep_their_sounds(self, words, phones)
   proof pairs_keep_their_sounds(@inventory.pairs, phones, unpaired)
   hyphenated = words.map(word => word.map(syllable => syllable.text()).join("-"))
-  sounds = words.flat_map(word => word.flat_map(syllable => syllable.sounds))
-  Respelling { text: hyphenated.join(" "), key: key_for(sounds), words }
+  Respelling { text: hyphenated.join(" "), key: key_for(sounds_in(words)), words }
 }
 
 // Respells an entry as a dictionary prints it, such as "/ˈiːðə(r)/, /ˈaɪðə(r)/".
 pub fn Respeller.respell_entry(self, text: Str) -> Entry fails EntryError {
-  variants = entries.variants_of(text, @inventory)
-  readings = without_repeats(variants.flat_map(variant => @readings_of(variant)))
+  // It's accepted just when it can be written out, and each variant's full reading is accepted.
+  claim succeeds
+    == (entries.variants_of(text, @inventory) returns variants
+      and every variant in variants { @respell(variant.full) returns _ })
+
+  // The readings are those of the plain transcriptions, in order, with the first of each text kept.
+  claim if succeeds {
+    entries.variants_of(text, @inventory) returns variants
+      and result.readings == @shown_for(variants)
+  }
+
+  // Whatever is left out, every full reading's text is shown, and no text is shown twice.
+  claim if succeeds and entries.variants_of(text, @inventory) returns variants {
+    @has_full_readings(result.readings, variants)
+  }
+
+  claim if succeeds { result.readings.all_distinct(reading => reading.text) }
+
+  // The text and the key are those of the readings shown.
+  claim if succeeds { shows_its_readings(result) }
+
+  entry_of(@shown_readings(entries.variants_of(text, @inventory)))
+}
+
+fn entry_of(take readings: List<Respelling>) -> Entry {
+  claim result.readings == old readings and shows_its_readings(result)
+
   Entry {
     text: readings.map(reading => reading.text).join(" or "),
-    key: key_for(readings.flat_map(reading => reading.key)),
+    key: key_for(sounds_in(readings.flat_map(reading => reading.words))),
     readings,
   }
 }
 
+fn Respeller.shown_readings(self, variants: [Variant]) -> List<Respelling> {
+  claim succeeds == every variant in variants { @respell(variant.full) returns _ }
+  claim if succeeds { result == @shown_for(variants) }
+  claim if succeeds { @has_full_readings(result, variants) }
+
+  var readings = List<Respelling>()
+  for at, variant in variants {
+    invariant readings == variants[..at].flat_map(earlier => @readings_in(earlier))
+    invariant @has_full_readings(readings, variants[..at])
+
+    readings.append(@readings_of(variant))
+  }
+
+  without_repeats(readings)
+}
+
 // Returns the full reading, and then any short one that isn't refused.
 fn Respeller.readings_of(self, variant: Variant) -> List<Respelling> {
+  claim succeeds == (@respell(variant.full) returns _)
+  claim if succeeds { result == @readings_in(variant) }
+
   full = @respell(variant.full) catch reason {
     if reason is :empty { fail EntryError.empty_variant(variant.offset) }
     fail EntryError.refused_variant(variant.offset, reason)
   }
 
-  if variant.short == variant.full { return [full] }
-  short = @respell(variant.short) catch _ { return [full] }
+  shortened = variant.short else return [full]
+  short = @respell(shortened) catch _ { return [full] }
   [full, short]
 }
 
 // Keeps the first reading with each text.
 fn without_repeats(take readings: List<Respelling>) -> List<Respelling> {
+  claim result == first_of_each_text(old readings)
+
   var kept = List<Respelling>(), shown = Set<Text>()
-  for reading in take readings {
+  for at, reading in take readings {
+    invariant kept == first_of_each_text((old readings)[..at])
+    invariant every text: Text { shown.has(text) == kept.any(earlier => earlier.text == text) }
+
     if shown.has(reading.text) { continue }
     shown.add(reading.text)
     kept.push(reading)
@@ -170,6 +218,12 @@ pub fn combined_key(respellings: [Respelling]) -> List<SpelledSound> {
   var entries = Set<SpelledSound>()
   for respelling in respellings { entries.extend(respelling.key) }
   entries.keys().sorted_by(entry => (entry.letters[..], entry.symbol[..]))
+}
+
+fn sounds_in(words: [List<Syllable>]) -> List<SpelledSound> {
+  claim result == words.flat_map(word => sounds_of(word))
+
+  words.flat_map(word => word.flat_map(syllable => syllable.sounds))
 }
 
 // Lists each spelling of each sound once, in order of first use.

@@ -30,8 +30,9 @@ pub EntryError is Shown {
   }
 }
 
-// Where a variant begins in its entry, and the transcriptions of its two readings.
-pub data Variant { offset: Size, full: Text, short: Text }
+// Where a variant begins in its entry, and the transcriptions of its readings. It has no short one
+// if it has no optional part.
+pub data Variant { offset: Size, full: Text, short: Text? }
 
 // A glyph that the entry is read as, and the offset of what was written for it.
 type Piece { text: Text, key: Text, offset: Size }
@@ -56,11 +57,19 @@ pub fn variants_of(entry: Str, inventory: Inventory) -> List<Variant> {
     }))
   }
 
-  drafts.map(draft => {
-    parts = parts_of(draft.pieces, symbols)
-    full = parts.map(part => part.text).join("")
-    Variant { offset: draft.offset, full, short: short_reading(parts, full, inventory) }
-  })
+  drafts.map(draft => written_out(draft, inventory))
+}
+
+fn written_out(draft: Draft, inventory: Inventory) -> Variant {
+  // The full reading skips nothing but parentheses, so no symbol can hide in an optional part.
+  claim if succeeds {
+    result.full == without_parentheses(draft.pieces, inventory.symbols)
+  }
+
+  parts = parts_of(draft.pieces, inventory.symbols)
+  full = parts.map(part => part.text).join("")
+  proof join_has_each_part(parts)
+  Variant { offset: draft.offset, full, short: short_reading(parts, full, inventory) }
 }
 
 fn pieces_of(text: Str) -> List<Piece> {
@@ -155,8 +164,12 @@ fn is_parenthesis(piece: Piece, symbols: Symbols) -> Bool {
 }
 
 fn parts_of(pieces: [Piece], symbols: Symbols) -> List<Part> {
+  claim if succeeds { bytes_of(result) == without_parentheses(pieces, symbols) }
+
   var parts = List<Part>(), text = "", opened_at: Size? = none
-  for piece in pieces {
+  for at, piece in pieces {
+    invariant bytes_of(parts) + text.bytes == without_parentheses(pieces[..at], symbols)
+
     if not is_parenthesis(piece, symbols) {
       text.add(piece.text)
     } else if piece.key == "(" {
@@ -176,8 +189,8 @@ fn parts_of(pieces: [Piece], symbols: Symbols) -> List<Part> {
 }
 
 // Leaves out the optional parts. A vowel before a loose consonant stays, or Helen would be HELN.
-fn short_reading(parts: [Part], full: Str, inventory: Inventory) -> Text {
-  if not parts.any(part => part.is_optional) { return full }
+fn short_reading(parts: [Part], full: Str, inventory: Inventory) -> Text? {
+  if not parts.any(part => part.is_optional) { return none }
 
   loose = loose_offsets(full, inventory)
   var short = "", end: Size = 0
@@ -213,4 +226,17 @@ fn tokens_by_bytes(text: Str, symbols: Symbols) -> List<Token> {
   offsets = offsets_of(glyphs(text))
   tokens_of(text, symbols)
     .map(token => Token { ..token, start: offsets[token.start], end: offsets[token.end] })
+}
+
+spec fn bytes_of(parts: [Part]) -> [u8] { parts.flat_map(part => part.text.bytes) }
+
+spec fn without_parentheses(pieces: [Piece], symbols: Symbols) -> [u8] {
+  has_parts = symbols.meaning_of(["("]) is none and symbols.meaning_of([")"]) is none
+  pieces.flat_map(piece => if has_parts and piece.key is "(" | ")" { [] } else { piece.text.bytes })
+}
+
+proof fn join_has_each_part(parts: [Part]) {
+  claim parts.map(part => part.text).join("") == bytes_of(parts)
+
+  if parts.size > 0 { join_has_each_part(parts[..parts.size - 1]) }
 }

@@ -6,7 +6,7 @@ import ./misleading { Avoider, Misleading }
 import ./pairs { Pairs }
 import ./phones { Kind }
 import ./positions { Position, is_complete }
-import ./scheme { Scheme, Sound, StandIn, VowelPair }
+import ./scheme { Scheme, Sound, StandIn, SyllabicForm, VowelPair }
 import ./syllabics { Syllabics }
 import ./syllables { Onsets }
 import ./symbols { Meaning, Symbols, is_written, keys_of }
@@ -31,6 +31,9 @@ pub type Inventory {
   }
   claim every _, vowel in @pairs.vowels {
     vowel.1 != :consonant and @sounds.get(vowel.0) is some(sound) and sound.kind == vowel.1
+  }
+  claim every _, form in @syllabics.forms {
+    @sounds.get(form) is some(sound) and sound.kind == :syllabic_consonant
   }
 
 // A case holds the symbol, letters or cluster at fault. For no_symbol, it's the sound's example.
@@ -229,8 +232,12 @@ fn vowel_of(symbol: Str, symbols: Symbols) -> (Size, Kind) {
 }
 
 fn syllabics_of(scheme: Scheme, symbols: Symbols) -> Syllabics {
+  claim if succeeds { are_syllabics_of(result, scheme, symbols) }
+
   var forms = Map<Size, Size>()
-  for form in scheme.syllabic_forms {
+  for at, form in scheme.syllabic_forms {
+    invariant has_forms(forms, scheme.syllabic_forms[..at], symbols)
+
     plain = consonant_of(form.plain, symbols)
     some(:sound(syllabic, :syllabic_consonant)) =
       symbols.meaning_of(keys_of(form.syllabic)) else fail SchemeError.not_syllabic(form.syllabic)
@@ -247,6 +254,8 @@ fn syllabics_of(scheme: Scheme, symbols: Symbols) -> Syllabics {
 }
 
 fn consonant_of(symbol: Str, symbols: Symbols) -> Size {
+  claim if succeeds { symbols.knows(symbol, :sound(result, :consonant)) }
+
   match symbols.meaning_of(keys_of(symbol)) {
     some(:sound(sound, :consonant)) => sound
     else => fail SchemeError.not_a_consonant(symbol)
@@ -255,8 +264,12 @@ fn consonant_of(symbol: Str, symbols: Symbols) -> Size {
 
 // A stand-in may be a symbol too, so that a user can give the English scheme's ' a meaning.
 fn stand_ins_of(scheme: Scheme) -> Map<Text, Text> {
+  claim if succeeds { has_stand_ins(result, scheme.stand_ins) }
+
   var texts = Map<Text, Text>()
-  for StandIn { character, text } in scheme.stand_ins {
+  for at, StandIn { character, text } in scheme.stand_ins {
+    invariant has_stand_ins(texts, scheme.stand_ins[..at])
+
     check_symbol(character)
     [key] = keys_of(character) else fail SchemeError.invalid_stand_in(character)
     if text.is_empty() { fail SchemeError.invalid_stand_in(character) }
@@ -277,6 +290,8 @@ pub spec fn Inventory.follows(self, scheme: Scheme) -> Bool {
     and knows_all(@symbols, scheme, scheme.sounds.size)
     and knows_only(@symbols, scheme)
     and has_pairs(@pairs, scheme.vowel_pairs, @symbols)
+    and are_syllabics_of(@syllabics, scheme, @symbols)
+    and has_stand_ins(@stand_ins, scheme.stand_ins)
     and are_onsets_of(@onsets, scheme, @symbols)
     and any sequences: List<Misleading> {
       @avoider.lists(sequences) and are_copies_of(sequences, scheme.misleading)
@@ -374,6 +389,45 @@ spec fn is_pair(
 
 spec fn is_vowel(symbol: Str, sound: Size, symbols: Symbols) -> Bool {
   symbols.knows(symbol, :sound(sound, :vowel)) or symbols.knows(symbol, :sound(sound, :short_vowel))
+}
+
+spec fn are_syllabics_of(syllabics: Syllabics, scheme: Scheme, symbols: Symbols) -> Bool {
+  has_forms(syllabics.forms, scheme.syllabic_forms, symbols)
+    and are_consonants(syllabics.never_before, scheme.never_syllabic_before, symbols)
+    and are_consonants(syllabics.never_after, scheme.never_syllabic_after, symbols)
+}
+
+spec fn has_forms(forms: Map<Size, Size>, listed: [SyllabicForm], symbols: Symbols) -> Bool {
+  (every form in listed {
+    any plain: Size {
+      forms.get(plain) is some(syllabic) and is_form(form, plain, syllabic, symbols)
+    }
+  })
+    and every plain, syllabic in forms {
+      any form in listed { is_form(form, plain, syllabic, symbols) }
+    }
+}
+
+spec fn is_form(form: SyllabicForm, plain: Size, syllabic: Size, symbols: Symbols) -> Bool {
+  symbols.knows(form.plain, :sound(plain, :consonant))
+    and symbols.knows(form.syllabic, :sound(syllabic, :syllabic_consonant))
+}
+
+spec fn are_consonants(sounds: [Size], listed: [Text], symbols: Symbols) -> Bool {
+  sounds.size == listed.size
+    and every at, sound in sounds { symbols.knows(listed[at], :sound(sound, :consonant)) }
+}
+
+// Just these characters are stand-ins, and none is for an empty text.
+spec fn has_stand_ins(texts: Map<Text, Text>, listed: [StandIn]) -> Bool {
+  (every one in listed {
+    any key: Text {
+      is_written([key], one.character) and texts.get(key) == one.text
+    }
+  })
+    and every key, text in texts {
+      text.size > 0 and any one in listed { is_written([key], one.character) and one.text == text }
+    }
 }
 
 spec fn are_onsets_of(onsets: Onsets, scheme: Scheme, symbols: Symbols) -> Bool {

@@ -180,3 +180,35 @@ spec fn is_in_key_order(first: SpelledSound, second: SpelledSound) -> Bool {
   first.letters < second.letters
     or (first.letters == second.letters and first.symbol <= second.symbol)
 }
+
+// What `respell` gives for a variant's full transcription and then its short one, if it accepts
+// them.
+spec fn Respeller.readings_in(self, variant: Variant) -> [Respelling] {
+  (if @respell(variant.full) returns full { [full] } else { [] })
+    + if variant.short is some(text) and @respell(text) returns short { [short] } else { [] }
+}
+
+spec fn first_of_each_text(readings: [Respelling]) -> [Respelling] {
+  claim result.all_distinct(reading => reading.text)
+  claim every reading in readings { result.any(kept => kept.text == reading.text) }
+
+  last = readings.last() else return []
+  before = first_of_each_text(readings[..readings.size - 1])
+  if before.any(earlier => earlier.text == last.text) { before } else { before + [last] }
+}
+
+spec fn Respeller.shown_for(self, variants: [Variant]) -> [Respelling] {
+  first_of_each_text(variants.flat_map(variant => @readings_in(variant)))
+}
+
+spec fn Respeller.has_full_readings(self, shown: [Respelling], variants: [Variant]) -> Bool {
+  every variant in variants {
+    @respell(variant.full) returns full and shown.any(reading => reading.text == full.text)
+  }
+}
+
+spec fn shows_its_readings(entry: Entry) -> Bool {
+  words = entry.readings.flat_map(reading => reading.words)
+  entry.text == entry.readings.map(reading => reading.text).join(" or ")
+    and is_key_for(entry.key, words.flat_map(word => sounds_of(word)))
+}
