@@ -189,8 +189,7 @@ fn without_repeats(take readings: List<Respelling>) -> List<Respelling> {
   claim result == first_of_each_text(old readings)
 
   var kept = List<Respelling>(), shown = Set<Text>()
-  for at, reading in take readings {
-    invariant kept == first_of_each_text((old readings)[..at])
+  for reading in take readings {
     invariant every text: Text { shown.has(text) == kept.any(earlier => earlier.text == text) }
 
     if shown.has(reading.text) { continue }

@@ -267,9 +267,7 @@ fn stand_ins_of(scheme: Scheme) -> Map<Text, Text> {
   claim if succeeds { has_stand_ins(result, scheme.stand_ins) }
 
   var texts = Map<Text, Text>()
-  for at, StandIn { character, text } in scheme.stand_ins {
-    invariant has_stand_ins(texts, scheme.stand_ins[..at])
-
+  for StandIn { character, text } in scheme.stand_ins {
     check_symbol(character)
     [key] = keys_of(character) else fail SchemeError.invalid_stand_in(character)
     if text.is_empty() { fail SchemeError.invalid_stand_in(character) }

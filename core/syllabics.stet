@@ -78,9 +78,7 @@ fn after_nuclei(tokens: [Token]) -> List<Bool> {
   claim every at in 0..tokens.size { result[at] == has_earlier_nucleus(tokens[..at]) }
 
   var found = List<Bool>(), has_nucleus = false
-  for at, token in tokens {
-    invariant has_nucleus == has_earlier_nucleus(tokens[..at])
-
+  for token in tokens {
     found.push(has_nucleus)
     match token.meaning {
       some(:sound(_, kind)) => has_nucleus = has_nucleus or kind.is_nucleus()
