@@ -27,7 +27,7 @@ fn main() {
   variants = respeller.respell_entry("/{"'lɛtᵊʳ, ".repeat(count)}ˈiː/")
   confirm(variants.text == "LET-er or LET or EE", "an entry of many variants")
 
-  distinct = List.filled_by(count, at => at.to_radix(2, 1).replace("0", "ti").replace("1", "u"))
+  distinct = List.filled_by(count, at => word_for(at))
   confirm(respeller.respell_entry(distinct.join("; ")).readings.size == count, "many readings")
 
   optional = respeller.respell_entry("ˈsɛvᵊrᵊl".repeat(count))
@@ -43,6 +43,14 @@ fn main() {
   }
 
   panic("unknown symbols were accepted")
+}
+
+// Each number gets a word with a respelling of its own.
+fn word_for(number: Int) -> Text {
+  "a"
+    + "{number}".char_list()
+      .map(digit => "{"bdfkptvzjw".char_list()[Int(digit) - Int('0')]}")
+      .join("")
 }
 
 fn confirm(is_right: Bool, what: Str) {
