@@ -103,7 +103,7 @@ test "a comma or semicolon that's listed on its own is no separator" {
 test "a variant is read with all of its optional parts, and then with none" {
   expect said("/ˈlɛtə(r)/") == "LET-er or LET-uh"
   expect said("/ˈkɑː(r)l/") == "KARL or KAHL"
-  expect said("/ˈn(j)uːz/, /ˈnuːs/") == "NYOOZ or NOOZ or NOOSS"
+  expect said(each("/ˈn(j)uːz/, /ˈnuːs/", "/'n(j)u:z/, /ˈnuːs/")) == "NYOOZ or NOOZ or NOOSS"
   expect said("/ˈn(j)uːtə(r)/") == "NYOO-ter or NOO-tuh"
   expect said("/(ðə) ˈheɪɡ/") == "dhuh HAYG or HAYG"
   expect said("/ˈaɪs( )ˌkriːm/") == "EYESS kreem or EYESS-kreem"

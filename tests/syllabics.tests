@@ -18,7 +18,7 @@ test "it isn't loose before a vowel, a syllabic consonant, w or j" {
 
 test "a break or the word's end leaves it loose, whatever comes next" {
   expect said("/ˈbʌtnˌhoʊl/") == "BUT-uhn-hohl"
-  expect said(each("/ˈmɪdlˌweɪt/", "/ˈmɪdl.weɪt/")) == "MID-uhl-wayt"
+  expect said(each("/ˈmɪdl̩weɪt/", "/ˈmɪdlˌweɪt/", "/ˈmɪdl.weɪt/")) == "MID-uhl-wayt"
   expect said("/ˈbɒtl.ɪŋ ˈbɒtl ɪn/") == "BOT-uhl-ing BOT-uhl in"
 }
 
