@@ -33,7 +33,7 @@
 - A respelling's key is in order of first use. Two sounds with the same spelling get a line each, and a combined key has them in order of their symbols. It sorts by code point, so é comes after z.
 - A slash, a square bracket, a separator or a parenthesis that my table has only inside longer symbols is still punctuation. So with the symbols `/t`, `t/`, `t` and `a`, the text `/tat/` is read as t, a and t. Put the other pair of brackets around it to get the longer symbols.
 - A consonant is read as syllabic before a word's marks are checked and its vowels are paired, so /bɪədl/ is bih-uh-duhl. The rule and its exceptions are about sounds, whichever of their symbols were written. A stress mark before a syllabic consonant is no break, as before a vowel.
-- Some of an entry's variants may have brackets and others none. A pair is around the whole entry only if neither the first variant nor the last has a pair of its own, and then any brackets inside it are unknown symbols.
+- Some of an entry's variants may have brackets and others none. A pair is around the whole entry only if neither the first variant nor the last has a pair of its own, and then any brackets inside it are unknown symbols. A reading that has a pair around it once its parentheses are gone is accepted too, as in `/i/, (/u/)`.
 - Stand-ins are replaced first, so their text may hold parentheses, brackets or a separator, and `(ᵊ)` is nested. But a comma or semicolon that separates variants is never replaced.
 - An optional part is just one vowel if, taken alone, it's one symbol of a vowel. So (ər) is, and (ɪə) and (ə.) aren't. A part that holds only a space isn't empty.
 - An entry reports an unknown symbol once for each place where it's written. After those comes its first wrong parenthesis, and then its first variant that's empty or refused.

@@ -37,7 +37,7 @@ test "variants are joined by or, and share a key in order of first use" {
 }
 
 test "brackets go around the whole entry or around its variants" {
-  text = each(" [ i, u; ə ] ", "[i], /u/; [ə]", "/i/, u, /ə/", "i,\u{a0}/u/,\nə")
+  text = each(" [ i, u; ə ] ", "[i], /u/; [ə]", "/i/, u, (/ə/)", "/i/, u, /ə/", "i,\u{a0}/u/,\nə")
   expect said(text) == "ee or oo or uh"
 }
 
