@@ -20,6 +20,7 @@ pub type Sound = scheme.Sound
 pub type VowelPair = scheme.VowelPair
 pub type SyllabicForm = scheme.SyllabicForm
 pub type StandIn = scheme.StandIn
+pub type HouseSpelling = scheme.HouseSpelling
 pub type Kind = phones.Kind
 pub type Stress = phones.Stress
 pub type Spelling = positions.Spelling

@@ -6,7 +6,7 @@ import ./misleading { Avoider, Misleading }
 import ./pairs { Pairs }
 import ./phones { Kind }
 import ./positions { Position, is_complete }
-import ./scheme { Scheme, Sound, StandIn, SyllabicForm, VowelPair }
+import ./scheme { HouseSpelling, Scheme, Sound, StandIn, SyllabicForm, VowelPair }
 import ./syllabics { Syllabics }
 import ./syllables { Onsets }
 import ./symbols { Meaning, Symbols, is_written, keys_of }
@@ -18,7 +18,8 @@ pub type Inventory {
   pub readonly pairs: Pairs,
   pub readonly onsets: Onsets,
   pub readonly avoider: Avoider,
-  pub readonly stand_ins: Map<Text, Text>,  // By the key of each one's glyph.
+  pub readonly stand_ins: Map<Text, Text>,        // By the key of each one's glyph.
+  pub readonly house_spellings: Map<Size, Text>,  // By the index of each one's sound.
 }
   // Whatever sound a word has, it can be spelled wherever it is.
   claim every sound in @sounds {
@@ -51,6 +52,8 @@ pub type SchemeError =
   | not_a_vowel(Text)
   | not_syllabic(Text)
   | invalid_stand_in(Text)
+  | not_a_sound(Text)
+  | two_house_spellings(Text)
 
 pub SchemeError is Shown {
   fn text(self) -> Text {
@@ -68,6 +71,8 @@ pub SchemeError is Shown {
       :not_a_vowel(symbol) => "“{symbol}” isn't one of the table's vowels"
       :not_syllabic(symbol) => "“{symbol}” isn't one of the table's syllabic consonants"
       :invalid_stand_in(character) => "“{character}” isn't one character, or stands in for nothing"
+      :not_a_sound(symbol) => "“{symbol}” isn't one of the table's sounds"
+      :two_house_spellings(symbol) => "“{symbol}” has two different house spellings"
     }
   }
 }
@@ -83,7 +88,9 @@ pub fn Inventory.new(scheme: Scheme) -> Inventory {
   pairs = pairs_of(scheme, symbols)
   syllabics = syllabics_of(scheme, symbols)
   stand_ins = stand_ins_of(scheme)
-  Inventory { sounds, symbols, syllabics, pairs, onsets, avoider: Avoider(sequences), stand_ins }
+  house_spellings = house_spellings_of(scheme, symbols)
+  avoider = Avoider(sequences)
+  Inventory { sounds, symbols, syllabics, pairs, onsets, avoider, stand_ins, house_spellings }
 }
 
 fn checked_sound(take sound: Sound) -> Sound {
@@ -96,11 +103,7 @@ fn checked_sound(take sound: Sound) -> Sound {
   if sound.example.is_blank() { fail SchemeError.no_example(symbol) }
 
   for edit spelling in sound.spellings {
-    spelling.letters = checked_letters(spelling.letters)
-    if sound.kind.is_nucleus() and unicode.upper(spelling.letters) == spelling.letters {
-      fail SchemeError.no_capitals(spelling.letters)
-    }
-
+    spelling.letters = checked_spelling(spelling.letters, sound.kind)
     if not spelling.position.admits(sound.kind) {
       fail SchemeError.impossible_position(symbol, spelling.position)
     }
@@ -108,6 +111,17 @@ fn checked_sound(take sound: Sound) -> Sound {
 
   if not is_complete(sound.spellings, sound.kind) { fail SchemeError.incomplete_spellings(symbol) }
   sound
+}
+
+fn checked_spelling(written: Str, kind: Kind) -> Text {
+  claim if succeeds { is_composed(result, written) }
+
+  letters = checked_letters(written)
+  if kind.is_nucleus() and unicode.upper(letters) == letters {
+    fail SchemeError.no_capitals(letters)
+  }
+
+  letters
 }
 
 // No letters would hide a sound, a capital would look like stress, and a hyphen or a space would
@@ -275,6 +289,20 @@ fn stand_ins_of(scheme: Scheme) -> Map<Text, Text> {
   }
 
   texts
+}
+
+fn house_spellings_of(scheme: Scheme, symbols: Symbols) -> Map<Size, Text> {
+  var spellings = Map<Size, Text>()
+  for house in scheme.house_spellings {
+    some(:sound(sound, kind)) =
+      symbols.meaning_of(keys_of(house.symbol)) else fail SchemeError.not_a_sound(house.symbol)
+    letters = checked_spelling(house.letters, kind)
+    if spellings.get_or_insert(sound, letters) != letters {
+      fail SchemeError.two_house_spellings(house.symbol)
+    }
+  }
+
+  spellings
 }
 
 pub spec fn Inventory.has_sound(self, index: Int, kind: Kind) -> Bool {

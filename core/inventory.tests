@@ -65,6 +65,40 @@ test "a stand-in is one character, for one text that isn't empty" {
   expect Inventory(scheme) fails :invalid_stand_in("x")
 }
 
+test "a house spelling is for one of the table's sounds" {
+  symbol = each("x", "ˈ", "ˌ", ".", "st")
+  expect complaint_about("house_spelling {symbol} | x")
+    == "“{symbol}” isn't one of the table's sounds"
+}
+
+test "a house spelling's letters are accepted just as they would be in the table" {
+  kind = each(Kind.all).name
+  letters = each("kh", "'", "'h", "u\u{308}", "KH", "k-h", "kh,", "\u{303}", "ℂ")
+  expect complaint_about("{kind} x | x | loch\nhouse_spelling x | {letters}")
+    == complaint_about("{kind} x | {letters} | loch")
+}
+
+test "a house spelling has letters, and no position" {
+  letters = each("", "ah:open", "ah:anywhere", "ah:last")
+  var scheme = Scheme.parse("vowel a | ah | spa")
+  scheme.house_spellings.push(HouseSpelling { symbol: "a", letters })
+  expect Inventory(scheme) fails SchemeError.invalid_letters(letters)
+}
+
+test "a sound has one house spelling, whichever symbols it's named by and wherever" {
+  lines = "house_spelling y | \u{fc}\nvowel y ʏ | ue | über"
+  expect inventory_with("{lines}\nhouse_spelling {each("y", "ʏ")} | u\u{308}").house_spellings
+    == Map.of_pairs([(Size(4), "\u{fc}")])
+  expect complaint_about("{lines}\nhouse_spelling ʏ | ue")
+    == "“ʏ” has two different house spellings"
+}
+
+test "a house spelling doesn't make up for a position that the table lacks" {
+  expect inventory_with(
+    "vowel o | o:closed | cot\nhouse_spelling o | oh"
+  ) fails :incomplete_spellings("o")
+}
+
 test "a symbol has one meaning" {
   expect inventory_with("vowel a | a | cat") fails :duplicate_symbol("a")
   expect inventory_with("syllable_break t") fails :duplicate_symbol("t")

@@ -23,6 +23,10 @@ pub data SyllabicForm { plain: Text, syllabic: Text }
 // One character, with any diacritics, that an entry reads as this text.
 pub data StandIn { character: Text, text: Text }
 
+// The letters for a sound in every position, unless only the table's would avoid a misleading
+// sequence. The sound is given by one of its symbols.
+pub data HouseSpelling { symbol: Text, letters: Text }
+
 pub data Scheme {
   sounds: List<Sound>,
   // The groups of consonants that may begin a syllable, in phonetic symbols.
@@ -39,6 +43,7 @@ pub data Scheme {
   never_syllabic_before: List<Text> = [],
   never_syllabic_after: List<Text> = [],
   stand_ins: List<StandIn> = [],
+  house_spellings: List<HouseSpelling> = [],
 }
 
 pub data ParseError { line_number: Size, problem: LineProblem }
@@ -50,6 +55,7 @@ pub type LineProblem =
   | wrong_pair
   | wrong_form
   | wrong_stand_in
+  | wrong_house_spelling
 
 pub ParseError is Shown {
   fn text(self) -> Text {
@@ -60,6 +66,7 @@ pub ParseError is Shown {
       :wrong_pair => "a pair is written as vowel_pair FIRST SECOND | JOINED"
       :wrong_form => "a syllabic form is written as syllabic_form PLAIN | SYLLABIC"
       :wrong_stand_in => "a stand-in is written as stand_in CHARACTER | TEXT"
+      :wrong_house_spelling => "a house spelling is written as house_spelling SYMBOL | LETTERS"
     }
   }
 }
@@ -92,6 +99,7 @@ fn Scheme.add_line(edit self, line: Str) {
     "never_syllabic_before" => @never_syllabic_before.extend(rest)
     "never_syllabic_after" => @never_syllabic_after.extend(rest)
     "stand_in" => @stand_ins.push(parse_stand_in(rest))
+    "house_spelling" => @house_spellings.push(parse_house_spelling(rest))
     else => {
       kind = Kind.from_name(keyword) else fail LineProblem.unknown_keyword(keyword)
       @sounds.push(parse_sound(kind, rest))
@@ -123,6 +131,12 @@ fn parse_form(words: [Text]) -> SyllabicForm {
 fn parse_stand_in(words: [Text]) -> StandIn {
   [character, "|", _, ..] = words else fail LineProblem.wrong_stand_in
   StandIn { character, text: words[2..].join(" ") }
+}
+
+// A position stays in the letters, which are then refused when the scheme is checked.
+fn parse_house_spelling(words: [Text]) -> HouseSpelling {
+  [symbol, "|", letters] = words else fail LineProblem.wrong_house_spelling
+  HouseSpelling { symbol, letters }
 }
 
 fn parse_spelling(word: Str) -> Spelling {

@@ -16,6 +16,7 @@ test "each kind of line is read" {
     never_syllabic_after l r
     stand_in ᵊ | (ə)
     stand_in & | ən d
+    house_spelling I | y
     """
 
   expect Scheme.parse(text) == Scheme {
@@ -38,6 +39,7 @@ test "each kind of line is read" {
     never_syllabic_before: ["w", "j"],
     never_syllabic_after: ["l", "r"],
     stand_ins: [StandIn { character: "ᵊ", text: "(ə)" }, StandIn { character: "&", text: "ən d" }],
+    house_spellings: [HouseSpelling { symbol: "I", letters: "y" }],
   }
 }
 
@@ -60,6 +62,14 @@ test "a mistake is reported with its line" {
     line_number: 1,
     problem: :unknown_position("last"),
   }
+}
+
+test "a house spelling is one symbol, a bar and one spelling" {
+  rest = each("aɪ | igh y", "aɪ igh", "aɪ ʌɪ | igh", "aɪ |", "| igh", "aɪ | igh | i in time", "")
+  text = "vowel aɪ ʌɪ | y | i in time\n\nhouse_spelling {rest}"
+  expect Scheme.parse(text) fails ParseError { line_number: 3, problem: :wrong_house_spelling }
+  expect complaint_about(text)
+    == "line 3: a house spelling is written as house_spelling SYMBOL | LETTERS"
 }
 
 fn complaint_about(text: Str) -> Text {
