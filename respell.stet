@@ -7,7 +7,7 @@ part core/promises, proofs/respell
 import unicode
 import ./core/entries { Variant }
 import ./core/inventory { Inventory }
-import ./core/misleading
+import ./core/misleading { Offer }
 import ./core/pairs
 import ./core/phones { Phone }
 import ./core/positions { Place }
@@ -272,7 +272,8 @@ fn Respeller.spell_syllable(self, word: [Phone], span: Span) -> Syllable {
 
   own = word[span.start..span.end]
   offers = List.filled_by(own.size, at => {
-    positions.offered(@inventory.sounds[own[at].sound].spellings, word, span, span.start + at)
+    spellings = @inventory.sounds[own[at].sound].spellings
+    Offer { spellings: positions.offered(spellings, word, span, span.start + at) }
   })
 
   chosen = @inventory.avoider.choose(offers)

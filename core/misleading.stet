@@ -20,10 +20,15 @@ pub type Avoider { patterns: Map<List<u8>, Misleading>, prefixes: Set<List<u8>> 
   claim every pattern, _ in @patterns { pattern.size == 0 or @prefixes.has(pattern) }
   claim every prefix in @prefixes { prefix.size <= 1 or @prefixes.has(prefix[..prefix.size - 1]) }
 
+// The spellings that a sound may have in its place, in order of preference. Any house spelling is
+// one of them, and choosing another is a departure from it.
+pub data Offer { spellings: List<Text>, house: Text? = none }
+
 // A way to spell a syllable's first few sounds.
 type Draft {
   tail: List<u8>,  // The longest end of its letters that is the start of a pattern.
   faults: Size,
+  departures: Size = 0,
   choice: Size = 0,    // Which spelling its last sound has.
   previous: Size = 0,  // Which draft for one sound fewer it continues.
 }
@@ -69,9 +74,10 @@ pub fn Avoider.new(sequences: [Misleading]) -> Avoider {
 }
 
 // Picks one of the spellings on offer for each sound of a syllable, so that it holds the fewest
-// misleading sequences. In a tie, an earlier sound gets its earlier spelling.
-pub fn Avoider.choose(self, offers: [List<Text>]) -> List<Text> {
-  require offers.all(offer => not offer.is_empty())
+// misleading sequences, and then the fewest departures. In a tie, an earlier sound gets its earlier
+// spelling.
+pub fn Avoider.choose(self, offers: [Offer]) -> List<Text> {
+  require offers.all(offer => not offer.spellings.is_empty())
   claim never panics except [Avoider.extended]
   claim is_choice(result, offers)
   claim every other: List<Text> {
@@ -90,7 +96,7 @@ pub fn Avoider.choose(self, offers: [List<Text>]) -> List<Text> {
     drafts.push(@next_drafts(drafts[at], offer))
   }
 
-  var best = drafts[offers.size].find_min_by(draft => @extended(draft, edge).faults)
+  var best = drafts[offers.size].find_min_by(draft => @extended(draft, edge).cost())
     else panic("each sound has a spelling, so a draft is left")
   spec fewest = @total(drafts[offers.size][best], [])
   prove every draft in drafts[offers.size] { fewest <= @total(draft, []) }
@@ -100,7 +106,7 @@ pub fn Avoider.choose(self, offers: [List<Text>]) -> List<Text> {
 
     draft = drafts[at + 1][best]
     prove @comes_from(draft, drafts[at], offers[at])
-    chosen[at] = offers[at][draft.choice]
+    chosen[at] = offers[at].spellings[draft.choice]
     best = draft.previous
     proof step_keeps_total(self, drafts[at][best], draft, chosen[at..])
   }
@@ -117,7 +123,7 @@ pub fn Avoider.choose(self, offers: [List<Text>]) -> List<Text> {
 }
 
 // Spells one more sound, and keeps the best draft for each tail, in order of preference.
-fn Avoider.next_drafts(self, drafts: [Draft], offer: [Text]) -> List<Draft> {
+fn Avoider.next_drafts(self, drafts: [Draft], offer: Offer) -> List<Draft> {
   proved require every draft in drafts { @is_tail(draft.tail) }
   claim @is_next_step(result, drafts, offer)
   claim every draft in result { @is_tail(draft.tail) }
@@ -129,28 +135,32 @@ fn Avoider.next_drafts(self, drafts: [Draft], offer: [Text]) -> List<Draft> {
     }
 
     invariant every i in 0..previous {
-      every j in 0..offer.size { @is_matched(best, drafts[i], offer[j]) }
+      every j in 0..offer.spellings.size { @is_matched(best, drafts[i], offer.spellings[j]) }
     }
 
-    for choice, letters in offer {
+    for choice, letters in offer.spellings {
       invariant every tail, kept in best {
         tail == kept.tail and @is_tail(tail) and @comes_from(kept, drafts, offer)
       }
 
       invariant every i in 0..previous {
-        every j in 0..offer.size { @is_matched(best, drafts[i], offer[j]) }
+        every j in 0..offer.spellings.size { @is_matched(best, drafts[i], offer.spellings[j]) }
       }
 
-      invariant every j in 0..choice { @is_matched(best, draft, offer[j]) }
+      invariant every j in 0..choice { @is_matched(best, draft, offer.spellings[j]) }
 
-      next = Draft { ..@extended(copy draft, letters), choice, previous }
-      if best.get(next.tail) is some(rival) and rival.faults <= next.faults { continue }
+      var next = Draft { ..@extended(copy draft, letters), choice, previous }
+      if offer.house is some(house) and letters != house { next.departures += 1 }
+      if best.get(next.tail) is some(rival) and rival.cost() <= next.cost() { continue }
       best[next.tail] = next
     }
   }
 
   best.values().sorted_by(draft => (draft.previous, draft.choice))
 }
+
+// Faults come first, so a house spelling gives way to avoid a sequence, and for nothing else.
+fn Draft.cost(self) -> (Size, Size) { (@faults, @departures) }
 
 fn Avoider.extended(self, take draft: Draft, letters: Str) -> Draft {
   proved require @is_tail(draft.tail)
@@ -236,8 +246,8 @@ spec fn Avoider.ending(self, text: [u8]) -> [Misleading] {
   }
 }
 
-pub spec fn is_choice(chosen: [Text], offers: [List<Text>]) -> Bool {
-  chosen.size == offers.size and every at, letters in chosen { offers[at].has(letters) }
+pub spec fn is_choice(chosen: [Text], offers: [Offer]) -> Bool {
+  chosen.size == offers.size and every at, letters in chosen { offers[at].spellings.has(letters) }
 }
 
 pub spec fn joined(spellings: [Text]) -> [u8] { spellings.flat_map(letters => letters.bytes) }

@@ -1,6 +1,11 @@
-// Sounds are separated by spaces, and a sound's spellings by slashes.
+// Sounds are separated by spaces, and a sound's spellings by slashes. A star marks a house
+// spelling.
 fn spelled(sounds: Str, avoided: Str, anchor: Anchor = :anywhere) -> Text {
-  offers: List<List<Text>> = sounds.words().map(sound => sound.split('/').map(one => "{one}"))
+  offers = sounds.words().map(sound => Offer {
+    spellings: sound.split('/').map(one => "{one.trim_prefix("*")}"),
+    house: sound.split('/').filter_map(one => one.strip_prefix("*")).map(one => "{one}").first(),
+  })
+
   Avoider(avoided.words().map(letters => Misleading { letters, anchor })).choose(offers).join("")
 }
 
@@ -29,14 +34,26 @@ test "a sequence that can't be avoided doesn't excuse one that can" {
   expect spelled("g/gh e t h", "ge th") == "gheth"
 }
 
+test "a house spelling gives way only if no other sound can avoid the sequence" {
+  expect spelled("g/gh ew/oo", "ge") == "goo"
+  expect spelled("g/gh *ew/oo", "ge") == "ghew"
+  expect spelled("g *ew/oo", "ge") == "goo"
+  expect spelled("g *ew/ee", "ge") == "gew"
+}
+
+test "no more house spellings give way than have to" {
+  expect spelled("g/gh *ew/oo *s/ss t", "ge wst ost") == "ghewsst"
+  expect spelled("*g/gh *ew/oo", "ge") == "goo"
+}
+
 test "a syllable with too many combinations to try is still spelled" {
   expect spelled("a/b ".repeat(500) + "c", "ab ac") == "b".repeat(500) + "c"
 }
 
 // So few letters make sequences overlap each other and span sounds.
 type Letters = a | b | aa | ab | ba | bb | aba | abb | baab
-type Offer = List<Letters> where 1 <= it.size <= 3
-type Offers = List<Offer> where it.size <= 5
+type Spellings = List<Letters> where 1 <= it.size <= 3
+type Offers = List<(Spellings, Bool)> where it.size <= 5
 type Listed = List<(Letters, Anchor)> where it.size <= 6
 
 fn occurrences(syllable: Str, sequences: [Misleading]) -> Int {
@@ -53,17 +70,28 @@ fn occurrences(syllable: Str, sequences: [Misleading]) -> Int {
   count
 }
 
+fn house_count(way: [Text], offers: [Offer]) -> Int {
+  List.filled_by(way.size, at => at).count(at => offers[at].house == way[at])
+}
+
 test "the choice is the first best of all combinations" (drawn: Offers, listed: Listed) {
-  offers = drawn.map(offer => offer.map(letters => "{letters.name}"))
+  offers = drawn.map(((spellings, has_house)) => Offer {
+    spellings: spellings.map(one => "{one.name}"),
+    house: if has_house { "{spellings[0].name}" } else { none },
+  })
+
   sequences = listed.map(((letters, anchor)) => Misleading { letters: letters.name, anchor })
 
   var combinations: List<List<Text>> = [[]]
   for offer in offers {
-    combinations = combinations.flat_map(before => offer.map(letters => before + [letters]))
+    combinations =
+      combinations.flat_map(before => offer.spellings.map(letters => before + [letters]))
   }
 
   avoider = Avoider(sequences)
   chosen = avoider.choose(offers)
-  expect combinations.min_by(one => occurrences(one.join(""), sequences)) == chosen
+  expect combinations.min_by(
+    one => (occurrences(one.join(""), sequences), -house_count(one, offers))
+  ) == chosen
   expect avoider.found_in(chosen.join("")).size == occurrences(chosen.join(""), sequences)
 }

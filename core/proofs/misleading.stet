@@ -17,10 +17,10 @@ spec fn Avoider.continues(self, next: Draft, draft: Draft, letters: [u8]) -> Boo
     and next.faults == draft.faults + @ending_among(draft.tail, letters).size
 }
 
-spec fn Avoider.comes_from(self, next: Draft, drafts: [Draft], offer: [Text]) -> Bool {
+spec fn Avoider.comes_from(self, next: Draft, drafts: [Draft], offer: Offer) -> Bool {
   next.previous < drafts.size
-    and next.choice < offer.size
-    and @continues(next, drafts[next.previous], offer[next.choice])
+    and next.choice < offer.spellings.size
+    and @continues(next, drafts[next.previous], offer.spellings[next.choice])
 }
 
 // Whether the rival would fare at least as well as the draft with these letters added.
@@ -34,9 +34,9 @@ spec fn Avoider.is_matched(self, best: Map<List<u8>, Draft>, draft: Draft, lette
 }
 
 // Each next draft is one way to go on, and every way to go on has one that's as good.
-spec fn Avoider.is_next_step(self, next: [Draft], drafts: [Draft], offer: [Text]) -> Bool {
+spec fn Avoider.is_next_step(self, next: [Draft], drafts: [Draft], offer: Offer) -> Bool {
   (every kept in next { @comes_from(kept, drafts, offer) }) and every draft in drafts {
-    every letters in offer {
+    every letters in offer.spellings {
       any rival in next { @is_as_good(rival, draft, letters) }
     }
   }
@@ -107,7 +107,7 @@ proof fn first_draft_counts_all(avoider: Avoider, first: Draft, chosen: [Text]) 
 proof fn no_choice_is_better(
   avoider: Avoider,
   drafts: [List<Draft>],
-  offers: [List<Text>],
+  offers: [Offer],
   other: [Text],
   at: Int,
   index: Int,
