@@ -271,11 +271,7 @@ fn Respeller.spell_syllable(self, word: [Phone], span: Span) -> Syllable {
   claim @is_well_spelled(result, word[span.start..span.end], span.start == 0, span.end == word.size)
 
   own = word[span.start..span.end]
-  offers = List.filled_by(own.size, at => {
-    spellings = @inventory.sounds[own[at].sound].spellings
-    Offer { spellings: positions.offered(spellings, word, span, span.start + at) }
-  })
-
+  offers = List.filled_by(own.size, at => @offer_for(word, span, span.start + at))
   chosen = @inventory.avoider.choose(offers)
   syllable = Syllable {
     sounds: List.filled_by(own.size, at => @spelled_sound(own[at], chosen[at])),
@@ -297,6 +293,14 @@ fn Respeller.spell_syllable(self, word: [Phone], span: Span) -> Syllable {
   }
 
   syllable
+}
+
+// The table's spellings stay on offer after a house spelling, to avoid a misleading sequence.
+fn Respeller.offer_for(self, word: [Phone], span: Span, at: Size) -> Offer {
+  sound = word[at].sound
+  spellings = positions.offered(@inventory.sounds[sound].spellings, word, span, at)
+  house = @inventory.house_spellings.get(sound) else return Offer { spellings }
+  Offer { spellings: [house] + spellings, house }
 }
 
 fn Respeller.spelled_sound(self, phone: Phone, letters: Str) -> SpelledSound {
