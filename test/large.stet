@@ -1,6 +1,6 @@
 // Respells inputs that are large enough to stall anything worse than linear time.
 
-import respell { Respeller }
+import respell { HouseSpelling, Respeller }
 
 fn main() {
   respeller = Respeller(respell.english())
@@ -32,6 +32,17 @@ fn main() {
 
   optional = respeller.respell_entry("ˈsɛvᵊrᵊl".repeat(count))
   confirm("{optional.readings[1].text}-" == "SEV-ruhl-".repeat(count), "many optional parts")
+
+  // In each syllable of the long word, the house spelling of s has to give way.
+  var scheme = respell.english()
+  scheme.house_spellings = List.filled(count, HouseSpelling { symbol: "s", letters: "s" })
+  scheme.house_spellings.push(HouseSpelling { symbol: "uː", letters: "ew" })
+  house = Respeller(scheme)
+  geese = house.respell_entry("ˈɡuːs".repeat(count))
+  confirm("{geese.text}-" == "GHEWSS-".repeat(count), "a long word of house spellings")
+
+  hiss = house.respell("ˈɡuː{"s".repeat(count)}")
+  confirm(hiss.text == "GHEW{"S".repeat(count)}", "a long syllable of house spellings")
 
   _ = respeller.respell_entry("(ʘ), ".repeat(count)) catch error {
     confirm(error is :unknown_symbols(found) and found.size == count, "many unknown variants")

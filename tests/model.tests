@@ -2,13 +2,16 @@
 // model starts from the text, and shares no code with the package.
 
 import respell { Anchor, Kind, Misleading, Position, Respeller, Scheme, Sound, Spelling, Stress }
-import respell { SpelledSound, SyllabicForm, Syllable, TranscriptionError, VowelPair }
+import respell {
+  HouseSpelling, SpelledSound, SyllabicForm, Syllable, TranscriptionError, VowelPair,
+}
 
 // Some symbols overlap: "ts" is one sound, and "aoh" can only be "a" and "oh".
 type Consonant = s | t | q | ts | c
 type Nucleus = a | o | n | ao | oh
 type Vowel = a | o | ao
 type Consonants = List<Consonant> where it.size <= 3
+type Symbol = s | t | q | ts | c | a | o | n | ao | oh
 type Letters = x | y | xy | yx
 
 // Each sound's symbols, so "c" is another way to write "ts".
@@ -51,6 +54,7 @@ type Rules {
   may_be_n: Set<Consonant> = Set(),
   never_before: Set<Consonant> = Set(),
   never_after: Set<Consonant> = Set(),
+  house: Map<Symbol, Letters> = Map(),
 } where spellings.size <= 3
 
 // The dots keep "t" and "s" apart.
@@ -98,7 +102,18 @@ fn scheme_of(rules: Rules) -> Scheme {
   scheme.syllabic_forms = rules.may_be_n.map(one => SyllabicForm { plain: one.name, syllabic: "n" })
   scheme.never_syllabic_before = rules.never_before.map(one => "{one.name}")
   scheme.never_syllabic_after = rules.never_after.map(one => "{one.name}")
+  for symbol, letters in rules.house {
+    // A scheme with two for one sound is refused, which inventory.tests checks.
+    if house_spelling(symbol.name, scheme) is none {
+      scheme.house_spellings.push(HouseSpelling { symbol: symbol.name, letters: letters.name })
+    }
+  }
+
   scheme
+}
+
+fn house_spelling(symbol: Str, scheme: Scheme) -> Text? {
+  scheme.house_spellings.first_where(one => sound_of(one.symbol) == sound_of(symbol))?.letters
 }
 
 // Splits a word into symbols. It tries the longest first, and backs up if the rest can't be read.
@@ -251,7 +266,9 @@ fn spelled(parts: [Parts], index: Int, scheme: Scheme) -> Syllable {
   var ways: List<List<SpelledSound>> = [[]]
   for at, symbol in part.onset + [part.nucleus] + part.coda {
     sound = scheme.sounds.first_where(one => one.symbols[0] == symbol) else panic("unlisted")
-    suitable = Set.of(
+    var suitable = Set<Text>()
+    if house_spelling(symbol, scheme) is some(letters) { suitable.add(letters) }
+    suitable.extend(
       sound.spellings.filter(one => suits(one.position, parts, index, at)).map(one => one.letters)
     )
 
@@ -260,7 +277,11 @@ fn spelled(parts: [Parts], index: Int, scheme: Scheme) -> Syllable {
     }))
   }
 
-  best = ways.min_by(way => faults(letters_of(way), scheme).size) else panic("unspelled")
+  fewest = ways.map(way => faults(letters_of(way), scheme).size).min()
+  best = ways
+      .filter(way => faults(letters_of(way), scheme).size == fewest)
+      .min_by(way => -way.count(sound => house_spelling(sound.symbol, scheme) == sound.letters))
+    else panic("unspelled")
   Syllable { sounds: best, stress: part.stress, misleading: faults(letters_of(best), scheme) }
 }
 
@@ -374,6 +395,34 @@ test "the respelling and its key agree with the model" (
   brackets: Brackets,
 ) {
   compare(rules, words.map(transcribed).join(" "), brackets)
+}
+
+// Everything but the letters, and the sequences that they make.
+fn unlettered(syllable: Syllable) -> Syllable {
+  blank = syllable.sounds.map(sound => SpelledSound { ..sound, letters: "" })
+  Syllable { ..syllable, sounds: blank, misleading: [] }
+}
+
+test "house spellings change only letters, and never make a syllable mislead more" (
+  rules: Rules,
+  words: Words,
+) {
+  text = words.map(transcribed).join(" ")
+  scheme = scheme_of(rules)
+  with_house = Respeller(scheme)
+  without = Respeller(Scheme { ..scheme, house_spellings: [] })
+  before = without.respell(text).words catch error {
+    expect with_house.respell(text) fails TranscriptionError(error)
+    return
+  }
+
+  after = with_house.respell(text).words
+  expect after.map(word => word.map(unlettered)) == before.map(word => word.map(unlettered))
+  for index, word in after {
+    for at, syllable in word {
+      expect syllable.misleading.size <= before[index][at].misleading.size
+    }
+  }
 }
 
 test "every short run of vowels and marks is paired as the model says" {
