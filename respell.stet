@@ -288,6 +288,7 @@ fn Respeller.spell_syllable(self, word: [Phone], span: Span) -> Syllable {
     place_of(syllable, at, is_first, is_last) == positions.place_in(word, span, span.start + at)
   }
 
+  prove misleading.house_of(offers) == own.map(phone => @house_spelling(phone))
   prove every other: List<Text> {
     @may_spell(other, syllable, own, is_first, is_last) == misleading.is_choice(other, offers)
   }
@@ -297,6 +298,8 @@ fn Respeller.spell_syllable(self, word: [Phone], span: Span) -> Syllable {
 
 // The table's spellings stay on offer after a house spelling, to avoid a misleading sequence.
 fn Respeller.offer_for(self, word: [Phone], span: Span, at: Size) -> Offer {
+  proved require span.start <= at < span.end <= word.size
+
   sound = word[at].sound
   spellings = positions.offered(@inventory.sounds[sound].spellings, word, span, at)
   house = @inventory.house_spellings.get(sound) else return Offer { spellings }

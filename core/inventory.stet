@@ -292,8 +292,12 @@ fn stand_ins_of(scheme: Scheme) -> Map<Text, Text> {
 }
 
 fn house_spellings_of(scheme: Scheme, symbols: Symbols) -> Map<Size, Text> {
+  claim if succeeds { has_house_spellings(result, scheme.house_spellings, symbols) }
+
   var spellings = Map<Size, Text>()
-  for house in scheme.house_spellings {
+  for at, house in scheme.house_spellings {
+    invariant has_house_spellings(spellings, scheme.house_spellings[..at], symbols)
+
     some(:sound(sound, kind)) =
       symbols.meaning_of(keys_of(house.symbol)) else fail SchemeError.not_a_sound(house.symbol)
     letters = checked_spelling(house.letters, kind)
@@ -318,6 +322,7 @@ pub spec fn Inventory.follows(self, scheme: Scheme) -> Bool {
     and has_pairs(@pairs, scheme.vowel_pairs, @symbols)
     and are_syllabics_of(@syllabics, scheme, @symbols)
     and has_stand_ins(@stand_ins, scheme.stand_ins)
+    and has_house_spellings(@house_spellings, scheme.house_spellings, @symbols)
     and are_onsets_of(@onsets, scheme, @symbols)
     and any sequences: List<Misleading> {
       @avoider.lists(sequences) and are_copies_of(sequences, scheme.misleading)
@@ -454,6 +459,32 @@ spec fn has_stand_ins(texts: Map<Text, Text>, listed: [StandIn]) -> Bool {
     and every key, text in texts {
       text.size > 0 and any one in listed { is_written([key], one.character) and one.text == text }
     }
+}
+
+// Just these sounds have house spellings. So a scheme that gives one sound two isn't accepted.
+spec fn has_house_spellings(
+  spellings: Map<Size, Text>,
+  listed: [HouseSpelling],
+  symbols: Symbols,
+) -> Bool {
+  (every house in listed {
+    any sound: Size {
+      spellings.get(sound) is some(letters) and is_house_spelling(house, sound, letters, symbols)
+    }
+  })
+    and every sound, letters in spellings {
+      any house in listed { is_house_spelling(house, sound, letters, symbols) }
+    }
+}
+
+spec fn is_house_spelling(
+  house: HouseSpelling,
+  sound: Size,
+  letters: Str,
+  symbols: Symbols,
+) -> Bool {
+  is_composed(letters, house.letters)
+    and any kind: Kind { symbols.knows(house.symbol, :sound(sound, kind)) }
 }
 
 spec fn are_onsets_of(onsets: Onsets, scheme: Scheme, symbols: Symbols) -> Bool {

@@ -84,6 +84,12 @@ pub fn Avoider.choose(self, offers: [Offer]) -> List<Text> {
     if is_choice(other, offers) { @found(joined(result)).size <= @found(joined(other)).size }
   }
 
+  claim every other: List<Text> {
+    if is_choice(other, offers) and @found(joined(result)).size == @found(joined(other)).size {
+      departures(result, house_of(offers)) <= departures(other, house_of(offers))
+    }
+  }
+
   var drafts: List<List<Draft>> = [[@extended(Draft { tail: [], faults: 0 }, edge)]]
   spec first = drafts[0][0]
   for at, offer in offers {
@@ -93,16 +99,24 @@ pub fn Avoider.choose(self, offers: [Offer]) -> List<Text> {
       every draft in drafts[i] { @is_tail(draft.tail) }
     }
 
+    invariant every draft in drafts[at] { draft.departures <= at }
+
     drafts.push(@next_drafts(drafts[at], offer))
   }
 
   var best = drafts[offers.size].find_min_by(draft => @extended(draft, edge).cost())
     else panic("each sound has a spelling, so a draft is left")
+  spec house = house_of(offers)
   spec fewest = @total(drafts[offers.size][best], [])
-  prove every draft in drafts[offers.size] { fewest <= @total(draft, []) }
+  spec departed = drafts[offers.size][best].departures
+  prove every draft in drafts[offers.size] {
+    is_no_worse(fewest, departed, @total(draft, []), draft.departures)
+  }
+
   var chosen: List<Text> = List.filled(offers.size, "")
   for at in reverse 0..offers.size {
     invariant @total(drafts[at][best], chosen[at..]) == fewest
+    invariant drafts[at][best].departures + departures(chosen[at..], house[at..]) == departed
 
     draft = drafts[at + 1][best]
     prove @comes_from(draft, drafts[at], offers[at])
@@ -113,9 +127,11 @@ pub fn Avoider.choose(self, offers: [Offer]) -> List<Text> {
 
   proof first_draft_counts_all(self, first, chosen)
   prove every other: List<Text> {
-    if is_choice(other, offers) { fewest <= @found(joined(other)).size }
+    if is_choice(other, offers) {
+      is_no_worse(fewest, departed, @found(joined(other)).size, departures(other, house))
+    }
   } by {
-    no_choice_is_better(self, drafts, offers, other, 0, 0, fewest)
+    no_choice_is_better(self, drafts, offers, other, 0, 0, fewest, departed)
     first_draft_counts_all(self, first, other)
   }
 
@@ -124,7 +140,7 @@ pub fn Avoider.choose(self, offers: [Offer]) -> List<Text> {
 
 // Spells one more sound, and keeps the best draft for each tail, in order of preference.
 fn Avoider.next_drafts(self, drafts: [Draft], offer: Offer) -> List<Draft> {
-  proved require every draft in drafts { @is_tail(draft.tail) }
+  proved require every draft in drafts { @is_tail(draft.tail) and draft.departures < 1 << 56 }
   claim @is_next_step(result, drafts, offer)
   claim every draft in result { @is_tail(draft.tail) }
 
@@ -135,7 +151,9 @@ fn Avoider.next_drafts(self, drafts: [Draft], offer: Offer) -> List<Draft> {
     }
 
     invariant every i in 0..previous {
-      every j in 0..offer.spellings.size { @is_matched(best, drafts[i], offer.spellings[j]) }
+      every j in 0..offer.spellings.size {
+        @is_matched(best, drafts[i], offer.spellings[j], offer.house)
+      }
     }
 
     for choice, letters in offer.spellings {
@@ -144,10 +162,12 @@ fn Avoider.next_drafts(self, drafts: [Draft], offer: Offer) -> List<Draft> {
       }
 
       invariant every i in 0..previous {
-        every j in 0..offer.spellings.size { @is_matched(best, drafts[i], offer.spellings[j]) }
+        every j in 0..offer.spellings.size {
+          @is_matched(best, drafts[i], offer.spellings[j], offer.house)
+        }
       }
 
-      invariant every j in 0..choice { @is_matched(best, draft, offer.spellings[j]) }
+      invariant every j in 0..choice { @is_matched(best, draft, offer.spellings[j], offer.house) }
 
       var next = Draft { ..@extended(copy draft, letters), choice, previous }
       if offer.house is some(house) and letters != house { next.departures += 1 }
@@ -165,6 +185,7 @@ fn Draft.cost(self) -> (Size, Size) { (@faults, @departures) }
 fn Avoider.extended(self, take draft: Draft, letters: Str) -> Draft {
   proved require @is_tail(draft.tail)
   claim @continues(result, old draft, letters) and @is_tail(result.tail)
+  claim result.departures == old draft.departures
 
   draft.faults += @advance(edit draft.tail, letters).size
   draft
@@ -248,6 +269,18 @@ spec fn Avoider.ending(self, text: [u8]) -> [Misleading] {
 
 pub spec fn is_choice(chosen: [Text], offers: [Offer]) -> Bool {
   chosen.size == offers.size and every at, letters in chosen { offers[at].spellings.has(letters) }
+}
+
+pub spec fn house_of(offers: [Offer]) -> [Text?] { offers.map(offer => offer.house) }
+
+// How many of these sounds have a house spelling, and are spelled another way.
+pub spec fn departures(chosen: [Text], house: [Text?]) -> Int {
+  if chosen.size == 0 or house.size == 0 { return 0 }
+  departure(chosen[0], house[0]) + departures(chosen[1..], house[1..])
+}
+
+spec fn departure(letters: Text, house: Text?) -> Int {
+  if house is none or house == letters { 0 } else { 1 }
 }
 
 pub spec fn joined(spellings: [Text]) -> [u8] { spellings.flat_map(letters => letters.bytes) }

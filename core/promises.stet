@@ -2,13 +2,18 @@
 
 part of respell
 
-// Whether this is the phone's sound, with one of the table's spellings for it.
+// Whether this is the phone's sound, with its house spelling or one of the table's.
 spec fn Respeller.spells(self, spelled: SpelledSound, phone: Phone) -> Bool {
   sound = @inventory.sounds.get(phone.sound) else return false
   sound.symbols.first() == spelled.symbol
     and spelled.kind == phone.kind
     and spelled.example == sound.example
-    and any spelling in sound.spellings { spelling.letters == spelled.letters }
+    and (@house_spelling(phone) == spelled.letters
+      or any spelling in sound.spellings { spelling.letters == spelled.letters })
+}
+
+spec fn Respeller.house_spelling(self, phone: Phone) -> Text? {
+  @inventory.house_spellings.get(phone.sound)
 }
 
 spec fn Respeller.spells_each(self, sounds: [SpelledSound], word: [Phone]) -> Bool {
@@ -60,8 +65,9 @@ spec fn Respeller.respells(self, word: [Syllable], phones: [Phone]) -> Bool {
     }
 }
 
-// Rule 4 of NOTES.md. The syllable's spellings suit their positions, it names just the misleading
-// sequences that it has, and no other suitable spellings would have fewer.
+// Rules 4 and 9 of NOTES.md. The syllable's spellings suit their positions, it names just the
+// misleading sequences that it has, and no other suitable spellings would have fewer. Of those that
+// would have as few, none keeps more house spellings.
 spec fn Respeller.is_well_spelled(
   self,
   syllable: Syllable,
@@ -73,16 +79,20 @@ spec fn Respeller.is_well_spelled(
 
   avoider = @inventory.avoider
   chosen = syllable.sounds.map(sound => sound.letters)
+  house = phones.map(phone => @house_spelling(phone))
   @may_spell(chosen, syllable, phones, is_first, is_last)
     and syllable.misleading == avoider.found(misleading.joined(chosen))
     and every other: List<Text> {
       if @may_spell(other, syllable, phones, is_first, is_last) {
-        syllable.misleading.size <= avoider.found(misleading.joined(other)).size
+        count = avoider.found(misleading.joined(other)).size
+        syllable.misleading.size < count
+          or (syllable.misleading.size == count
+            and misleading.departures(chosen, house) <= misleading.departures(other, house))
       }
     }
 }
 
-// Whether the table offers each of these spellings, for its sound's place in the syllable.
+// Whether each of these is its sound's house spelling, or one that the table offers for its place.
 spec fn Respeller.may_spell(
   self,
   spellings: [Text],
@@ -93,7 +103,12 @@ spec fn Respeller.may_spell(
 ) -> Bool {
   spellings.size == phones.size and every at, letters in spellings {
     @inventory.sounds.get(phones[at].sound) is some(sound)
-      and positions.is_offered(letters, sound.spellings, place_of(syllable, at, is_first, is_last))
+      and (@house_spelling(phones[at]) == letters
+        or positions.is_offered(
+          letters,
+          sound.spellings,
+          place_of(syllable, at, is_first, is_last),
+        ))
   }
 }
 

@@ -21,23 +21,42 @@ spec fn Avoider.comes_from(self, next: Draft, drafts: [Draft], offer: Offer) -> 
   next.previous < drafts.size
     and next.choice < offer.spellings.size
     and @continues(next, drafts[next.previous], offer.spellings[next.choice])
+    and next.departures
+      == drafts[next.previous].departures + departure(offer.spellings[next.choice], offer.house)
+}
+
+// Whether the first way has fewer faults than the other, or as many and no more departures.
+spec fn is_no_worse(faults: Int, departed: Int, other_faults: Int, other_departed: Int) -> Bool {
+  faults < other_faults or (faults == other_faults and departed <= other_departed)
 }
 
 // Whether the rival would fare at least as well as the draft with these letters added.
-spec fn Avoider.is_as_good(self, rival: Draft, draft: Draft, letters: [u8]) -> Bool {
+spec fn Avoider.is_as_good(self, rival: Draft, draft: Draft, letters: Text, house: Text?) -> Bool {
   rival.tail == @tail_of(draft.tail + letters)
-    and rival.faults <= draft.faults + @ending_among(draft.tail, letters).size
+    and is_no_worse(
+      rival.faults,
+      rival.departures,
+      draft.faults + @ending_among(draft.tail, letters).size,
+      draft.departures + departure(letters, house),
+    )
 }
 
-spec fn Avoider.is_matched(self, best: Map<List<u8>, Draft>, draft: Draft, letters: [u8]) -> Bool {
-  best.get(@tail_of(draft.tail + letters)) is some(rival) and @is_as_good(rival, draft, letters)
+spec fn Avoider.is_matched(
+  self,
+  best: Map<List<u8>, Draft>,
+  draft: Draft,
+  letters: Text,
+  house: Text?,
+) -> Bool {
+  best.get(@tail_of(draft.tail + letters)) is some(rival)
+    and @is_as_good(rival, draft, letters, house)
 }
 
 // Each next draft is one way to go on, and every way to go on has one that's as good.
 spec fn Avoider.is_next_step(self, next: [Draft], drafts: [Draft], offer: Offer) -> Bool {
   (every kept in next { @comes_from(kept, drafts, offer) }) and every draft in drafts {
     every letters in offer.spellings {
-      any rival in next { @is_as_good(rival, draft, letters) }
+      any rival in next { @is_as_good(rival, draft, letters, offer.house) }
     }
   }
 }
@@ -112,22 +131,35 @@ proof fn no_choice_is_better(
   at: Int,
   index: Int,
   fewest: Int,
+  departed: Int,
 ) {
   require drafts.size == offers.size + 1,
     is_choice(other, offers),
     0 <= at <= offers.size,
     0 <= index < drafts[at].size
   require every i in 0..offers.size { avoider.is_next_step(drafts[i + 1], drafts[i], offers[i]) }
-  require every draft in drafts[offers.size] { fewest <= avoider.total(draft, []) }
+  require every draft in drafts[offers.size] {
+    is_no_worse(fewest, departed, avoider.total(draft, []), draft.departures)
+  }
+
   decreases offers.size - at
-  claim fewest <= avoider.total(drafts[at][index], other[at..])
+  claim is_no_worse(
+    fewest,
+    departed,
+    avoider.total(drafts[at][index], other[at..]),
+    drafts[at][index].departures + departures(other[at..], house_of(offers)[at..]),
+  )
 
   if at < offers.size {
     draft = drafts[at][index]
-    prove any rival in drafts[at + 1] { avoider.is_as_good(rival, draft, other[at]) }
-    if drafts[at + 1].find_where(rival => avoider.is_as_good(rival, draft, other[at]))
-        is some(next) {
-      no_choice_is_better(avoider, drafts, offers, other, at + 1, next, fewest)
+    prove any rival in drafts[at + 1] {
+      avoider.is_as_good(rival, draft, other[at], offers[at].house)
+    }
+
+    if drafts[at + 1].find_where(
+      rival => avoider.is_as_good(rival, draft, other[at], offers[at].house)
+    ) is some(next) {
+      no_choice_is_better(avoider, drafts, offers, other, at + 1, next, fewest, departed)
       step_keeps_total(avoider, draft, drafts[at + 1][next], other[at..])
     }
   }
