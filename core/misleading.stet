@@ -78,6 +78,10 @@ pub fn Avoider.new(sequences: [Misleading]) -> Avoider {
 // spelling.
 pub fn Avoider.choose(self, offers: [Offer]) -> List<Text> {
   require offers.all(offer => not offer.spellings.is_empty())
+  proved require every offer in offers {
+    if offer.house is some(letters) { offer.spellings.has(letters) }
+  }
+
   claim never panics except [Avoider.extended]
   claim is_choice(result, offers)
   claim every other: List<Text> {
@@ -89,6 +93,8 @@ pub fn Avoider.choose(self, offers: [Offer]) -> List<Text> {
       departures(result, house_of(offers)) <= departures(other, house_of(offers))
     }
   }
+
+  claim @departs_only_to_avoid(result, house_of(offers))
 
   var drafts: List<List<Draft>> = [[@extended(Draft { tail: [], faults: 0 }, edge)]]
   spec first = drafts[0][0]
@@ -135,6 +141,7 @@ pub fn Avoider.choose(self, offers: [Offer]) -> List<Text> {
     first_draft_counts_all(self, first, other)
   }
 
+  proof no_departure_is_needless(self, offers, chosen)
   chosen
 }
 
@@ -269,6 +276,15 @@ spec fn Avoider.ending(self, text: [u8]) -> [Misleading] {
 
 pub spec fn is_choice(chosen: [Text], offers: [Offer]) -> Bool {
   chosen.size == offers.size and every at, letters in chosen { offers[at].spellings.has(letters) }
+}
+
+// Putting back any one house spelling would make the syllable mislead more.
+pub spec fn Avoider.departs_only_to_avoid(self, chosen: [Text], house: [Text?]) -> Bool {
+  every at, letters in chosen {
+    if house.get(at) is some(some(own)) and letters != own {
+      @found(joined(chosen)).size < @found(joined(chosen[..at] + [own] + chosen[at + 1..])).size
+    }
+  }
 }
 
 pub spec fn house_of(offers: [Offer]) -> [Text?] { offers.map(offer => offer.house) }

@@ -90,6 +90,7 @@ spec fn Respeller.is_well_spelled(
             and misleading.departures(chosen, house) <= misleading.departures(other, house))
       }
     }
+    and avoider.departs_only_to_avoid(chosen, house)
 }
 
 // Whether each of these is its sound's house spelling, or one that the table offers for its place.
