@@ -31,6 +31,8 @@ pub fn Syllabics.mark(self, tokens: [Token]) -> List<Token> {
   // Going backward keeps the n of /ˈhɪmnl/ plain, since by then the l is syllabic.
   for at in reverse 0..tokens.size {
     invariant marked.size == tokens.size and every i in 0..at { marked[i] == tokens[i] }
+
+    // Each token that's done follows the rule, given how the later ones were read.
     invariant every i in at..tokens.size {
       @is_read_as(marked[i], tokens[..i], tokens[i], marked[i + 1..])
     }

@@ -152,10 +152,6 @@ proof fn no_choice_is_better(
 
   if at < offers.size {
     draft = drafts[at][index]
-    prove any rival in drafts[at + 1] {
-      avoider.is_as_good(rival, draft, other[at], offers[at].house)
-    }
-
     if drafts[at + 1].find_where(
       rival => avoider.is_as_good(rival, draft, other[at], offers[at].house)
     ) is some(next) {
@@ -192,10 +188,7 @@ proof fn no_departure_is_needless(avoider: Avoider, offers: [Offer], chosen: [Te
       fewest < avoider.found(joined(chosen[..at] + [own] + chosen[at + 1..])).size
     }
   } by {
-    if house[at] is some(own) {
-      putting_back_departs_less(chosen, house, at, own)
-      prove is_choice(chosen[..at] + [own] + chosen[at + 1..], offers)
-    }
+    if house[at] is some(own) { putting_back_departs_less(chosen, house, at, own) }
   }
 }
 
