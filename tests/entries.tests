@@ -125,7 +125,7 @@ test "it keeps no other part" {
   expect said("/ˈhɛl(ɪə)n/") == "HEL-ih-uhn or HELN"
   expect said("/ˈhɛl(n̩)m/") == "HEL-uhnm or HELM"
   expect said("/ˈhɛl(ə)t/") == "HEL-uht or HELT"
-  expect said("/ˈhɛl(ə).nti/") == "HEL-uhn-tee or HELN-tee"
+  expect said(each("/ˈhɛl(ə).nti/", "/ˈhɛl(ə)ˌnti/")) == "HEL-uhn-tee or HELN-tee"
 }
 
 test "a short reading is left out if it's refused, or has the text of an earlier reading" {
