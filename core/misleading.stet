@@ -141,7 +141,21 @@ pub fn Avoider.choose(self, offers: [Offer]) -> List<Text> {
     first_draft_counts_all(self, first, other)
   }
 
-  proof no_departure_is_needless(self, offers, chosen)
+  // This cites the lemmas again. Using the step above takes a search that fails in an importer.
+  prove every at, letters in chosen {
+    if house[at] is some(own) and letters != own {
+      fewest < @found(joined(chosen[..at] + [own] + chosen[at + 1..])).size
+    }
+  } by {
+    if house[at] is some(own) {
+      restored = chosen[..at] + [own] + chosen[at + 1..]
+      putting_back_is_a_choice(chosen, offers, at, own)
+      no_choice_is_better(self, drafts, offers, restored, 0, 0, fewest, departed)
+      first_draft_counts_all(self, first, restored)
+      putting_back_departs_less(chosen, house, at, own)
+    }
+  }
+
   chosen
 }
 

@@ -161,35 +161,9 @@ proof fn no_choice_is_better(
   }
 }
 
-proof fn no_departure_is_needless(avoider: Avoider, offers: [Offer], chosen: [Text]) {
-  spec house = house_of(offers)
-  spec fewest = avoider.found(joined(chosen)).size
-
-  require is_choice(chosen, offers)
-  require every offer in offers {
-    if offer.house is some(letters) { offer.spellings.has(letters) }
-  }
-
-  require every other: List<Text> {
-    if is_choice(other, offers) {
-      is_no_worse(
-        fewest,
-        departures(chosen, house),
-        avoider.found(joined(other)).size,
-        departures(other, house),
-      )
-    }
-  }
-
-  claim avoider.departs_only_to_avoid(chosen, house)
-
-  prove every at, letters in chosen {
-    if house[at] is some(own) and letters != own {
-      fewest < avoider.found(joined(chosen[..at] + [own] + chosen[at + 1..])).size
-    }
-  } by {
-    if house[at] is some(own) { putting_back_departs_less(chosen, house, at, own) }
-  }
+proof fn putting_back_is_a_choice(chosen: [Text], offers: [Offer], at: Int, own: Text) {
+  require is_choice(chosen, offers), 0 <= at < chosen.size, offers[at].spellings.has(own)
+  claim is_choice(chosen[..at] + [own] + chosen[at + 1..], offers)
 }
 
 proof fn putting_back_departs_less(chosen: [Text], house: [Text?], at: Int, own: Text) {
