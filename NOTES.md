@@ -14,6 +14,7 @@
 8. Each reading of an entry is respelled exactly as if I'd typed it out as a plain transcription, and every variant's full reading is shown, in order, unless the same text already was.
 9. A sound that has a house spelling is written that way in every position, unless that would break rule 4.
 10. A house spelling changes only letters, and never a reading's sounds, syllables or stress. A scheme with none is spelled by its table alone.
+11. A program that imports the package can be released.
 
 ## Other rules
 - The allowed clusters are those that begin a syllable. They only decide where to divide, so a word may begin or end with any consonants.

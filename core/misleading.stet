@@ -78,10 +78,6 @@ pub fn Avoider.new(sequences: [Misleading]) -> Avoider {
 // spelling.
 pub fn Avoider.choose(self, offers: [Offer]) -> List<Text> {
   require offers.all(offer => not offer.spellings.is_empty())
-  proved require every offer in offers {
-    if offer.house is some(letters) { offer.spellings.has(letters) }
-  }
-
   claim never panics except [Avoider.extended]
   claim is_choice(result, offers)
   claim every other: List<Text> {
@@ -94,7 +90,7 @@ pub fn Avoider.choose(self, offers: [Offer]) -> List<Text> {
     }
   }
 
-  claim @departs_only_to_avoid(result, house_of(offers))
+  claim if have_house_spellings(offers) { @departs_only_to_avoid(result, house_of(offers)) }
 
   var drafts: List<List<Draft>> = [[@extended(Draft { tail: [], faults: 0 }, edge)]]
   spec first = drafts[0][0]
@@ -143,11 +139,11 @@ pub fn Avoider.choose(self, offers: [Offer]) -> List<Text> {
 
   // This cites the lemmas again. Using the step above takes a search that fails in an importer.
   prove every at, letters in chosen {
-    if house[at] is some(own) and letters != own {
+    if have_house_spellings(offers) and house[at] is some(own) and letters != own {
       fewest < @found(joined(chosen[..at] + [own] + chosen[at + 1..])).size
     }
   } by {
-    if house[at] is some(own) {
+    if have_house_spellings(offers) and house[at] is some(own) {
       restored = chosen[..at] + [own] + chosen[at + 1..]
       putting_back_is_a_choice(chosen, offers, at, own)
       no_choice_is_better(self, drafts, offers, restored, 0, 0, fewest, departed)
@@ -290,6 +286,13 @@ spec fn Avoider.ending(self, text: [u8]) -> [Misleading] {
 
 pub spec fn is_choice(chosen: [Text], offers: [Offer]) -> Bool {
   chosen.size == offers.size and every at, letters in chosen { offers[at].spellings.has(letters) }
+}
+
+// Each house spelling is among those on offer.
+spec fn have_house_spellings(offers: [Offer]) -> Bool {
+  every offer in offers {
+    if offer.house is some(letters) { offer.spellings.has(letters) }
+  }
 }
 
 // Putting back any one house spelling would make the syllable mislead more.

@@ -10,7 +10,6 @@ pub data Pairs { vowels: Map<(Size, Size), (Size, Kind)> = Map() }
 
 // Returns the word with one vowel in place of each pair that's said as one.
 pub fn Pairs.join(self, word: [Phone]) -> List<Phone> {
-  proved require every _, vowel in @vowels { vowel.1 != :consonant }
   claim never panics
   claim result == @joined(word, 0)
 
@@ -20,7 +19,7 @@ pub fn Pairs.join(self, word: [Phone]) -> List<Phone> {
 
   // What's returned can be spelled, if the word could.
   claim every phone in result { word.has(phone) or @makes(phone.sound, phone.kind) }
-  claim if word.any(phone => phone.kind != :consonant) {
+  claim if @makes_only_vowels() and word.any(phone => phone.kind != :consonant) {
     result.any(phone => phone.kind != :consonant)
   }
 
@@ -31,7 +30,7 @@ pub fn Pairs.join(self, word: [Phone]) -> List<Phone> {
     invariant @accounts_for(sounds_of(joined), sounds_of(word[..at]))
     invariant marks_of(joined) == marks_of(word[..at])
     invariant every phone in joined { word.has(phone) or @makes(phone.sound, phone.kind) }
-    invariant if word[..at].any(phone => phone.kind != :consonant) {
+    invariant if @makes_only_vowels() and word[..at].any(phone => phone.kind != :consonant) {
       joined.any(phone => phone.kind != :consonant)
     }
 
@@ -90,6 +89,10 @@ pub spec fn Pairs.accounts_for(self, read: [Size], written: [Size]) -> Bool {
 
 pub spec fn Pairs.makes(self, sound: Size, kind: Kind) -> Bool {
   any pair: (Size, Size) { @vowels.get(pair) == (sound, kind) }
+}
+
+spec fn Pairs.makes_only_vowels(self) -> Bool {
+  every _, vowel in @vowels { vowel.1 != :consonant }
 }
 
 // The breaks and stresses of a word, in order.

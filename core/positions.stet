@@ -22,7 +22,7 @@ pub data Spelling { letters: Text, position: Position = :anywhere }
 pub fn offered(spellings: [Spelling], word: [Phone], syllable: Span, at: Size) -> List<Text> {
   require at < word.size and syllable.nucleus < word.size
   require word[at].kind.is_nucleus() == (at == syllable.nucleus)
-  proved require syllable.start <= at < syllable.end <= word.size
+  require syllable.start <= at < syllable.end <= word.size
   claim if is_complete(spellings, word[at].kind) { not result.is_empty() }
 
   spec place = place_in(word, syllable, at)
