@@ -23,12 +23,12 @@ const keywords: List<(Text, Text)> = [
   ("praɪs prʌɪs praɪs", "prighss prighss prighss"),
   ("tʃɔɪs tʃɔɪs tʃɔɪs", "choyss choyss choyss"),
   ("maʊθ maʊθ maʊθ", "mowth mowth mowth"),
-  ("skweər skwɛː skwɛər", "skwair skwair skwair"),
+  ("skweər skwɛː skwɛər skwɛr", "skwair skwair skwair skwair"),
   ("stɑːt stɑːt stɑrt", "staht staht start"),
   ("nɔːθ nɔːθ nɔrθ", "nawth nawth north"),
   ("fɔːs fɔːs fɔrs", "fawss fawss forss"),
-  ("nɪər nɪə nɪr", "neer neer nirr"),
-  ("kjʊər kjʊə kjʊr", "kyoor kyoor kyuurr"),
+  ("nɪər nɪə nɪr", "neer neer neer"),
+  ("kjʊər kjʊə kjʊr", "kyoor kyoor kyoor"),
 ]
 
 test "each vowel is read, however a dictionary writes it" {

@@ -38,6 +38,22 @@ test "otherwise they stay two vowels, and other vowels keep their ɪ and ə" {
   expect said("/ˈreɪdɪəʊ ˈlɪəʊ ˈfaɪə/") == "RAY-dih-oh LIH-oh FY-uh"
 }
 
+test "American ɪr, ɛr and ʊr are the vowels of deer, hair and tour" {
+  respeller = Respeller(respell.english())
+  beard = respeller.respell(each("/ˈbɪrd/", "/bˈɪɹd/"))
+  expect beard.text == "BEERD"
+  expect beard.key.map(entry => "{entry}") == ["b: b in bed", "eer: eer in deer", "d: d in dog"]
+  expect said("/ˈhɛr her ˈwɛr ˈpɪrs ˈtʊr ˈkɛrn/") == "HAIR hair WAIR PEERSS TOOR KAIRN"
+  expect said("/ˈkɛrfəl ˈjɪr.li ˈreɪndɪr/") == "KAIR-fuhl YEER-lee RAYN-deer"
+  expect said("/ˈhɪr ɪz/") == "HEER iz"
+  expect respeller.respell_entry("/ˈnɪər, ˈnɪr/").text == "NEER"
+}
+
+test "they stay two sounds before a vowel or across a mark, and other vowels keep their ɪ" {
+  expect said("/ˈmɛri ˈmɪr.ɚ ˈbɛrl̩ ˈhɪroʊ/") == "MERR-ee MIRR-er BERR-uhl HIRR-oh"
+  expect said("/ˈfaɪr ɪˈreɪs/") == "FIGHR ih-RAYSS"
+}
+
 test "a sound's spelling follows its position" {
   expect said("ˈaɪlənd ˈpaɪlət ˈnaɪt") == "EYE-luhnd PY-luht NIGHT"
   expect said("ˈkɪtʃɪn ˈtiːtʃər") == "KITCH-in TEE-cher"

@@ -54,7 +54,7 @@ test "the vowel that a pair becomes has its own, and so has a consonant that's r
   bottle = respeller.respell("/ˈteɪbl/")
   expect bottle.text == "TAY-bel"
   expect lines_of(bottle.key).has("el: le in bottle")
-  expect respeller.respell("/ˈbɪəd/").text == "BEARD"
+  expect respeller.respell(each("/ˈbɪəd/", "/ˈbɪrd/")).text == "BEARD"
   expect respeller.respell("/ˈteɪbəl/").text == "TAY-buhl"
   expect said("l | ll, ɪ | y, ə | a", "/ˈteɪbl ˈbɪəd ˈlɪvə/") == "TAY-buhl BEERD LLYV-a"
 }

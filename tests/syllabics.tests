@@ -23,7 +23,7 @@ test "a break or the word's end leaves it loose, whatever comes next" {
 }
 
 test "it stays plain after a vowel, a syllabic consonant, l, r, w or j" {
-  expect said("/ˈfɪlm ˈkɛrn ˈkɛɹn ˈɑːwl ˈɑːjn ˈbʌtn̩m/") == "FILM KERRN KERRN AH'WL AH'YN BUT-uhnm"
+  expect said("/ˈfɪlm ˈkɛrn ˈkɛɹn ˈɑːwl ˈɑːjn ˈbʌtn̩m/") == "FILM KAIRN KAIRN AH'WL AH'YN BUT-uhnm"
 }
 
 test "the sound before it may be across a dot" {
