@@ -64,3 +64,47 @@ test "any mark between the two keeps them apart" {
   text = "{each("", "ˈ", "ˌ")}t{each("ɪ", "ʊ")}{each(".", "ˈ", "ˌ", ".ˈ", "ˌ.")}ə"
   expect syllables_of(text)[0].size == 2
 }
+
+// Each way to write a vowel of kit, dress or foot, and how a British dictionary writes it with r.
+const vowels_with_r: List<(Text, Text)> = [("ɪ", "ɪər"), ("ɛ", "ɛər"), ("e", "eər"), ("ʊ", "ʊər")]
+
+test "with no vowel after its r, an American word is respelled as the British one is" {
+  respeller = Respeller(respell.english())
+  (vowel, british) = each(vowels_with_r)
+  r = each("r", "ɹ")
+  for before in ["", "ˈ", "ˈt", "tˈ", "ˌd", "ˈtiːp", "ˈtiː."] {
+    for after in [
+      "", ".", "d", "s", "n", "r", "nl", "li", ".li", "ˈtiː", "tˌiː", "jə", " iː", " n̩",
+    ] {
+      expect respeller.respell("{before}{vowel}{r}{after}")
+        == respeller.respell("{before}{british}{after}")
+    }
+  }
+}
+
+// The first symbol of each sound in a respelling, in order.
+fn sounds_in(text: Str, respeller: Respeller) -> List<Text> {
+  syllables = respeller.respell(text).words.flat_map(word => word)
+  syllables.flat_map(syllable => syllable.sounds.map(sound => sound.symbol))
+}
+
+test "an r stays a sound of its own before any vowel or syllabic consonant, or after a mark" {
+  scheme = respell.english()
+  respeller = Respeller(scheme)
+  vowel = each("ɪ", "ɛ", "ʊ")
+  mark = each("", ".", "ˈ", "ˌ", ".ˈ")
+  for next in scheme.sounds.filter(sound => sound.kind != :consonant) {
+    symbol = next.symbols[0]
+    expect sounds_in("ˈt{vowel}r{mark}{symbol}", respeller) == ["t", vowel, "r", symbol]
+  }
+
+  if mark != "" {
+    expect sounds_in("ˈt{vowel}{mark}rjuː", respeller) == ["t", vowel, "r", "j", "uː"]
+  }
+}
+
+test "a vowel that ends in ɪ or ʊ keeps it before an r" {
+  respeller = Respeller(respell.english())
+  vowel = each("eɪ", "aɪ", "ʌɪ", "ɔɪ", "oʊ", "əʊ", "aʊ")
+  expect sounds_in("ˈ{vowel}rd", respeller) == sounds_in(vowel, respeller) + ["r", "d"]
+}
