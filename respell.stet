@@ -18,6 +18,7 @@ import ./core/transcription
 pub type Scheme = scheme.Scheme
 pub type Sound = scheme.Sound
 pub type VowelPair = scheme.VowelPair
+pub type CodaPair = scheme.CodaPair
 pub type SyllabicForm = scheme.SyllabicForm
 pub type StandIn = scheme.StandIn
 pub type HouseSpelling = scheme.HouseSpelling
@@ -89,7 +90,7 @@ pub fn Respeller.respell(self, text: Str) -> Respelling fails TranscriptionError
   }
 
   // Taken together, the words have every sound that was written, once and in order. A pair
-  // that's joined counts as both of its vowels.
+  // that's joined counts as both of its sounds.
   claim if succeeds {
     @has_each_sound(result.words.flat_map(word => sounds_of(word)), transcription.sounds_in(tokens))
   }

@@ -64,6 +64,13 @@ test "the vowel that a pair becomes isn't paired again" {
   expect respeller.respell("ˈɪəə ˈyə").text == "Ü-uh E"
 }
 
+test "a scheme of one's own may pair a vowel with a consonant, and a sound is in one pair at most" {
+  pairs = "vowel_pair ɪ ə | y\ncoda_pair ə h | ʌ\ncoda_pair y h | ɛ\ncoda_pair ʌ t | ɪ"
+  respeller = Respeller(Scheme.parse("{small_scheme}\n{pairs}"))
+  expect respeller.respell("ˈnyh ˈnyhtə ˈnyhə").text == "NE NET-uh NÜ-huh"
+  expect respeller.respell("ˈɪəh ˈəht").text == "ÜH UHT"
+}
+
 test "a spelling suits its position" { expect respelled("kɪˈnɛtɪk").text == "kih-NET-ik" }
 
 test "a misleading sequence is avoided, or else named" {

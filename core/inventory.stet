@@ -6,7 +6,7 @@ import ./misleading { Avoider, Misleading }
 import ./pairs { Pairs }
 import ./phones { Kind }
 import ./positions { Position, is_complete }
-import ./scheme { HouseSpelling, Scheme, Sound, StandIn, SyllabicForm, VowelPair }
+import ./scheme { CodaPair, HouseSpelling, Scheme, Sound, StandIn, SyllabicForm, VowelPair }
 import ./syllabics { Syllabics }
 import ./syllables { Onsets }
 import ./symbols { Meaning, Symbols, is_written, keys_of }
@@ -217,17 +217,30 @@ fn consonants_in(text: Str, symbols: Symbols) -> List<Size>? {
 }
 
 fn pairs_of(scheme: Scheme, symbols: Symbols) -> Pairs {
-  claim if succeeds { has_pairs(result, scheme.vowel_pairs, symbols) }
+  claim if succeeds {
+    has_pairs(result, scheme.vowel_pairs, scheme.coda_pairs, symbols)
+  }
 
   var pairs = Pairs {}
   for at, pair in scheme.vowel_pairs {
-    invariant has_pairs(pairs, scheme.vowel_pairs[..at], symbols)
+    invariant has_pairs(pairs, scheme.vowel_pairs[..at], [], symbols)
 
     (first, _) = vowel_of(pair.first, symbols)
     (second, _) = vowel_of(pair.second, symbols)
     joined = vowel_of(pair.joined, symbols)
     if pairs.vowels.get_or_insert((first, second), joined) != joined {
       fail SchemeError.duplicate_symbol("{pair.first} {pair.second}")
+    }
+  }
+
+  for at, pair in scheme.coda_pairs {
+    invariant has_pairs(pairs, scheme.vowel_pairs, scheme.coda_pairs[..at], symbols)
+
+    (vowel, _) = vowel_of(pair.vowel, symbols)
+    consonant = consonant_of(pair.consonant, symbols)
+    joined = vowel_of(pair.joined, symbols)
+    if pairs.vowels.get_or_insert((vowel, consonant), joined) != joined {
+      fail SchemeError.duplicate_symbol("{pair.vowel} {pair.consonant}")
     }
   }
 
@@ -319,7 +332,7 @@ pub spec fn Inventory.follows(self, scheme: Scheme) -> Bool {
     and (every at, sound in @sounds { is_copy_of(sound, scheme.sounds[at]) })
     and knows_all(@symbols, scheme, scheme.sounds.size)
     and knows_only(@symbols, scheme)
-    and has_pairs(@pairs, scheme.vowel_pairs, @symbols)
+    and has_pairs(@pairs, scheme.vowel_pairs, scheme.coda_pairs, @symbols)
     and are_syllabics_of(@syllabics, scheme, @symbols)
     and has_stand_ins(@stand_ins, scheme.stand_ins)
     and has_house_spellings(@house_spellings, scheme.house_spellings, @symbols)
@@ -395,14 +408,20 @@ spec fn only_gains(symbols: Symbols, before: Symbols, written: [Text], meaning: 
 }
 
 // These pairs are joined, and no others.
-spec fn has_pairs(pairs: Pairs, listed: [VowelPair], symbols: Symbols) -> Bool {
+spec fn has_pairs(pairs: Pairs, listed: [VowelPair], codas: [CodaPair], symbols: Symbols) -> Bool {
   (every pair in listed {
     any sounds: (Size, Size) {
       pairs.vowels.get(sounds) is some(vowel) and is_pair(pair, sounds, vowel, symbols)
     }
   })
+    and (every pair in codas {
+      any sounds: (Size, Size) {
+        pairs.vowels.get(sounds) is some(vowel) and is_coda_pair(pair, sounds, vowel, symbols)
+      }
+    })
     and every sounds, vowel in pairs.vowels {
-      any pair in listed { is_pair(pair, sounds, vowel, symbols) }
+      (any pair in listed { is_pair(pair, sounds, vowel, symbols) })
+        or any pair in codas { is_coda_pair(pair, sounds, vowel, symbols) }
     }
 }
 
@@ -414,6 +433,18 @@ spec fn is_pair(
 ) -> Bool {
   is_vowel(pair.first, sounds.0, symbols)
     and is_vowel(pair.second, sounds.1, symbols)
+    and vowel.1 is :vowel | :short_vowel
+    and symbols.knows(pair.joined, :sound(vowel.0, vowel.1))
+}
+
+spec fn is_coda_pair(
+  pair: CodaPair,
+  sounds: (Size, Size),
+  vowel: (Size, Kind),
+  symbols: Symbols,
+) -> Bool {
+  is_vowel(pair.vowel, sounds.0, symbols)
+    and symbols.knows(pair.consonant, :sound(sounds.1, :consonant))
     and vowel.1 is :vowel | :short_vowel
     and symbols.knows(pair.joined, :sound(vowel.0, vowel.1))
 }

@@ -36,6 +36,28 @@ test "a pair has one meaning, whichever symbols it's written in" {
   expect inventory_with("{lines}\nvowel_pair ɪ a | i") fails :duplicate_symbol("ɪ a")
 }
 
+test "a coda pair is a vowel and a plain consonant, and becomes a vowel" {
+  lines = "syllabic_consonant n̩ | uhn | button\ncoda_pair"
+  other = each("n̩", "x", "ˈ")
+  for pair in ["_ t | a", "a t | _"] {
+    for symbol in [other, "t"] {
+      expect inventory_with("{lines} {pair.replace("_", symbol)}") fails SchemeError.not_a_vowel(
+        symbol
+      )
+    }
+  }
+
+  for symbol in [other, "a"] {
+    expect inventory_with("{lines} a {symbol} | a") fails SchemeError.not_a_consonant(symbol)
+  }
+}
+
+test "a coda pair has one meaning, whichever symbols it's written in" {
+  lines = "short_vowel i ɪ | i | sit\ncoda_pair i t | a"
+  expect inventory_with("{lines}\ncoda_pair ɪ t | a").pairs.vowels.size == 1
+  expect inventory_with("{lines}\ncoda_pair ɪ t | i") fails :duplicate_symbol("ɪ t")
+}
+
 const syllabic_lines = "syllabic_consonant s̩ | uhs | psst\nsyllabic_consonant n̩ | uhn | button"
 
 test "a syllabic form and its exceptions are of the table's plain consonants" {

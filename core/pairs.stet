@@ -1,11 +1,13 @@
-// Reads two vowels as one where the scheme pairs them, as English does the ɪ and ə of "beard".
+// Reads two sounds as one vowel where the scheme pairs them, as English does the ɪ and ə of British
+// "beard", and the ɪ and r of American "beard".
 //
 // This can't be left to the search for symbols, since it depends on the rest of the word.
 
 import ./phones { Kind, Phone, Stress }
 import ./transcription { sounds_of }
 
-// For the sounds of each pair, the sound and kind of the vowel that they may become.
+// For the sounds of each pair, the sound and kind of the vowel that they may become. The second
+// sound is a vowel in a vowel pair, and a plain consonant in a coda pair.
 pub data Pairs { vowels: Map<(Size, Size), (Size, Kind)> = Map() }
 
 // Returns the word with one vowel in place of each pair that's said as one.
@@ -36,7 +38,7 @@ pub fn Pairs.join(self, word: [Phone]) -> List<Phone> {
 
     decreases word.size - at
 
-    if at + 1 < word.size and @one_vowel(word[at], word[at + 1], has_two_nuclei) is some(vowel) {
+    if @one_vowel(word[at..], has_two_nuclei) is some(vowel) {
       joined.push(vowel)
       at += 2
     } else {
@@ -48,17 +50,23 @@ pub fn Pairs.join(self, word: [Phone]) -> List<Phone> {
   joined
 }
 
-// Returns none if these neighbors stay as they are.
-fn Pairs.one_vowel(self, first: Phone, second: Phone, has_two_nuclei: Bool) -> Phone? {
+// Returns none if the first two phones of the rest of a word stay as they are.
+fn Pairs.one_vowel(self, rest: [Phone], has_two_nuclei: Bool) -> Phone? {
+  [first, second, ..] = rest else return none
+
   // A stress mark between two vowels isn't a break, and only shows as the second one's stress.
   if second.follows_break or second.stress != :unstressed { return none }
-  if first.stress == :unstressed and not has_two_nuclei { return none }
+  if second.kind.is_nucleus() {
+    if first.stress == :unstressed and not has_two_nuclei { return none }
+  } else if rest.get(2) is some(next) and next.kind.is_nucleus() {
+    return none
+  }
 
   (sound, kind) = try @vowels.get((first.sound, second.sound))
   Phone { ..first, sound, kind }
 }
 
-// The word from this phone on, with its pairs joined by the rule in README.md.
+// The word from this phone on, with its pairs joined by the rules in README.md.
 pub spec fn Pairs.joined(self, word: [Phone], at: Int) -> [Phone] {
   decreases word.size - at
 
@@ -67,8 +75,11 @@ pub spec fn Pairs.joined(self, word: [Phone], at: Int) -> [Phone] {
       and @vowels.get((first.sound, second.sound)) is some((sound, kind))
       and not second.follows_break
       and second.stress == :unstressed
-      and (first.stress is :primary | :secondary
-        or word.count(phone => phone.kind != :consonant) == 2) {
+      and (if second.kind == :consonant {
+        at + 2 == word.size or word[at + 2].kind == :consonant
+      } else {
+        first.stress is :primary | :secondary or word.count(phone => phone.kind != :consonant) == 2
+      }) {
     return [Phone { ..first, sound, kind }] + @joined(word, at + 2)
   }
 

@@ -16,6 +16,10 @@ pub data Sound {
 // or the word has no other vowel or syllabic consonant. Each is given by one of its symbols.
 pub data VowelPair { first: Text, second: Text, joined: Text }
 
+// A vowel and the consonant right after it that are read as one vowel, if no mark is between them
+// and no vowel or syllabic consonant comes next in the word. Each is given by one of its symbols.
+pub data CodaPair { vowel: Text, consonant: Text, joined: Text }
+
 // A plain consonant, and the syllabic one that it's read as where a transcription leaves the mark
 // off. Each is given by one of its symbols. README.md has the rule.
 pub data SyllabicForm { plain: Text, syllabic: Text }
@@ -44,6 +48,7 @@ pub data Scheme {
   never_syllabic_after: List<Text> = [],
   stand_ins: List<StandIn> = [],
   house_spellings: List<HouseSpelling> = [],
+  coda_pairs: List<CodaPair> = [],
 }
 
 pub data ParseError { line_number: Size, problem: LineProblem }
@@ -56,6 +61,7 @@ pub type LineProblem =
   | wrong_form
   | wrong_stand_in
   | wrong_house_spelling
+  | wrong_coda_pair
 
 pub ParseError is Shown {
   fn text(self) -> Text {
@@ -67,6 +73,7 @@ pub ParseError is Shown {
       :wrong_form => "a syllabic form is written as syllabic_form PLAIN | SYLLABIC"
       :wrong_stand_in => "a stand-in is written as stand_in CHARACTER | TEXT"
       :wrong_house_spelling => "a house spelling is written as house_spelling SYMBOL | LETTERS"
+      :wrong_coda_pair => "a coda pair is written as coda_pair VOWEL CONSONANT | JOINED"
     }
   }
 }
@@ -95,6 +102,7 @@ fn Scheme.add_line(edit self, line: Str) {
     "secondary_stress" => @secondary_stress.extend(rest)
     "syllable_break" => @syllable_break.extend(rest)
     "vowel_pair" => @vowel_pairs.push(parse_pair(rest))
+    "coda_pair" => @coda_pairs.push(parse_coda_pair(rest))
     "syllabic_form" => @syllabic_forms.push(parse_form(rest))
     "never_syllabic_before" => @never_syllabic_before.extend(rest)
     "never_syllabic_after" => @never_syllabic_after.extend(rest)
@@ -121,6 +129,11 @@ fn parse_sound(kind: Kind, words: [Text]) -> Sound {
 fn parse_pair(words: [Text]) -> VowelPair {
   [first, second, "|", joined] = words else fail LineProblem.wrong_pair
   VowelPair { first, second, joined }
+}
+
+fn parse_coda_pair(words: [Text]) -> CodaPair {
+  [vowel, consonant, "|", joined] = words else fail LineProblem.wrong_coda_pair
+  CodaPair { vowel, consonant, joined }
 }
 
 fn parse_form(words: [Text]) -> SyllabicForm {

@@ -11,6 +11,7 @@ test "each kind of line is read" {
     secondary_stress , %
     syllable_break - _
     vowel_pair ɪ ə | ɪər
+    coda_pair ɛ r | ɛər
     syllabic_form l | l̩
     never_syllabic_before w j
     never_syllabic_after l r
@@ -35,6 +36,7 @@ test "each kind of line is read" {
     secondary_stress: ["ˌ", ",", "%"],
     syllable_break: [".", "-", "_"],
     vowel_pairs: [VowelPair { first: "ɪ", second: "ə", joined: "ɪər" }],
+    coda_pairs: [CodaPair { vowel: "ɛ", consonant: "r", joined: "ɛər" }],
     syllabic_forms: [SyllabicForm { plain: "l", syllabic: "l̩" }],
     never_syllabic_before: ["w", "j"],
     never_syllabic_after: ["l", "r"],
@@ -83,6 +85,7 @@ test complaint_about {
   "vowel a | ah | spa | x" => "line 1: a sound is written as KIND SYMBOLS | SPELLINGS | EXAMPLE"
   "vowel_pair ia | e"      => "line 1: a pair is written as vowel_pair FIRST SECOND | JOINED"
   "syllabic_form l m | l̩"  => "line 1: a syllabic form is written as syllabic_form PLAIN | SYLLABIC"
+  "coda_pair ir | e"       => "line 1: a coda pair is written as coda_pair VOWEL CONSONANT | JOINED"
   "stand_in ᵊ |"           => "line 1: a stand-in is written as stand_in CHARACTER | TEXT"
   "vowel_pair i a u e"     => "line 1: a pair is written as vowel_pair FIRST SECOND | JOINED"
 }

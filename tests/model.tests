@@ -3,7 +3,7 @@
 
 import respell { Anchor, Kind, Misleading, Position, Respeller, Scheme, Sound, Spelling, Stress }
 import respell {
-  HouseSpelling, SpelledSound, SyllabicForm, Syllable, TranscriptionError, VowelPair,
+  CodaPair, HouseSpelling, SpelledSound, SyllabicForm, Syllable, TranscriptionError, VowelPair,
 }
 
 // Some symbols overlap: "ts" is one sound, and "aoh" can only be "a" and "oh".
@@ -51,6 +51,7 @@ type Rules {
   spellings: List<(Letters, Position)>,
   avoided: Set<(Letters, Anchor)>,
   pairs: Map<(Vowel, Vowel), Vowel>,
+  coda_pairs: Map<(Vowel, Consonant), Vowel> = Map(),
   may_be_n: Set<Consonant> = Set(),
   never_before: Set<Consonant> = Set(),
   never_after: Set<Consonant> = Set(),
@@ -99,6 +100,17 @@ fn scheme_of(rules: Rules) -> Scheme {
     })
   }
 
+  for (vowel, consonant), joined in rules.coda_pairs {
+    // A scheme with two meanings for one pair is refused, which inventory.tests checks.
+    if coda_pair(vowel.name, consonant.name, scheme) is none {
+      scheme.coda_pairs.push(CodaPair {
+        vowel: vowel.name,
+        consonant: consonant.name,
+        joined: joined.name,
+      })
+    }
+  }
+
   scheme.syllabic_forms = rules.may_be_n.map(one => SyllabicForm { plain: one.name, syllabic: "n" })
   scheme.never_syllabic_before = rules.never_before.map(one => "{one.name}")
   scheme.never_syllabic_after = rules.never_after.map(one => "{one.name}")
@@ -114,6 +126,12 @@ fn scheme_of(rules: Rules) -> Scheme {
 
 fn house_spelling(symbol: Str, scheme: Scheme) -> Text? {
   scheme.house_spellings.first_where(one => sound_of(one.symbol) == sound_of(symbol))?.letters
+}
+
+fn coda_pair(vowel: Str, consonant: Str, scheme: Scheme) -> Text? {
+  scheme.coda_pairs.first_where(
+    one => one.vowel == vowel and sound_of(one.consonant) == sound_of(consonant)
+  )?.joined
 }
 
 // Splits a word into symbols. It tries the longest first, and backs up if the rest can't be read.
@@ -190,23 +208,39 @@ fn is_break(symbols: [Text], at: Int) -> Bool {
   is_dot(symbols[at]) or (stress_of(symbols[at]) != :unstressed and not is_nucleus(symbols[at + 1]))
 }
 
-// A mark is a symbol here, so two vowels with one between them aren't neighbors.
+// A mark is a symbol here, so two sounds with one between them aren't neighbors.
 fn paired(symbols: [Text], scheme: Scheme) -> List<Text> {
   var read = copy symbols
   for at in reverse 1..symbols.size {
-    pair = scheme.vowel_pairs.first_where(
-      one => one.first == symbols[at - 1] and one.second == symbols[at]
-    ) else continue
-    before = symbols[..at - 1]
-    latest = before.last_where(one => is_nucleus(one) or stress_of(one) != :unstressed)
-    is_stressed = latest is some(one) and not is_nucleus(one)
-    if is_stressed or not (before + symbols[at + 1..]).any(one => is_nucleus(one)) {
-      read[at - 1] = pair.joined
-      _ = read.remove(at)
-    }
+    joined = joined_vowels(symbols, at, scheme) else joined_coda(symbols, at, scheme)
+    read[at - 1] = joined else continue
+    _ = read.remove(at)
   }
 
   read
+}
+
+// The vowel that symbols[at] and the one before it become, if they're a vowel pair.
+fn joined_vowels(symbols: [Text], at: Int, scheme: Scheme) -> Text? {
+  pair = try scheme.vowel_pairs.first_where(
+    one => one.first == symbols[at - 1] and one.second == symbols[at]
+  )
+  before = symbols[..at - 1]
+  latest = before.last_where(one => is_nucleus(one) or stress_of(one) != :unstressed)
+  is_stressed = latest is some(one) and not is_nucleus(one)
+  if is_stressed or not (before + symbols[at + 1..]).any(one => is_nucleus(one)) {
+    return pair.joined
+  }
+
+  none
+}
+
+// The same for a coda pair. A vowel that's already the end of a vowel pair is in no other.
+fn joined_coda(symbols: [Text], at: Int, scheme: Scheme) -> Text? {
+  if at > 1 and joined_vowels(symbols, at - 1, scheme) is not none { return none }
+  next = symbols[at + 1..].first_where(one => kind_of(one) is not none)
+  if next is some(one) and is_nucleus(one) { return none }
+  coda_pair(symbols[at - 1], symbols[at], scheme)
 }
 
 type Parts { onset: List<Text> = [], nucleus: Text = "", coda: List<Text> = [], stress: Stress }
@@ -442,6 +476,27 @@ test "every short run of vowels and marks is paired as the model says" {
   }
 }
 
+test "every short run around a vowel and a consonant is paired as the model says" {
+  rules = Rules {
+    clusters: [],
+    spellings: [],
+    avoided: Set(),
+    pairs: Map.of_pairs([((Vowel.o, Vowel.a), Vowel.a)]),
+    coda_pairs: Map.of_pairs([
+      ((Vowel.a, Consonant.ts), Vowel.o),
+      ((Vowel.o, Consonant.q), Vowel.a),
+    ]),
+    may_be_n: Set.of([Consonant.t]),
+  }
+
+  before = "{each("", "ˈ", "o", "ˈo", "ˈos")}a{each("", "ˈ", ".", " ")}"
+  for mark in ["", "ˈ", ".", " "] {
+    for ending in ["", "o", "n", "t", "q", "to", "qo"] {
+      compare(rules, "{before}c{mark}{ending}", :bare)
+    }
+  }
+}
+
 test "every short run of consonants and marks is read as syllabic as the model says" {
   rules = Rules {
     clusters: [],
@@ -489,7 +544,7 @@ test "in any jumble of symbols, no sound or unknown symbol is lost" (
   marks: List<Mark>,
 ) {
   // With no pairs or syllabic forms, each sound comes back as itself.
-  scheme = Scheme { ..scheme_of(rules), vowel_pairs: [], syllabic_forms: [] }
+  scheme = Scheme { ..scheme_of(rules), vowel_pairs: [], coda_pairs: [], syllabic_forms: [] }
   unknown = marks.filter(mark => mark is :click | :dental).map(mark => mark.symbol)
   respelling = Respeller(scheme)
       .respell(marks.map(mark => mark.symbol).join("")) catch respell.TranscriptionError(error) {
