@@ -60,6 +60,11 @@ vowel ʊər ʊəɹ                     | oor oohr    | our in tour
 vowel_pair ɪ ə | ɪər
 vowel_pair ʊ ə | ʊər
 
+# Nor are American ɪr, ɛr and ʊr, or they would be one vowel in /ˈmɪrər/ and /ˈmɛri/ too.
+coda_pair ɪ r | ɪər
+coda_pair ɛ r | ɛər
+coda_pair ʊ r | ʊər
+
 syllabic_consonant l̩ ɫ̩ | uhl | le in bottle
 syllabic_consonant m̩   | uhm | m in rhythm
 syllabic_consonant n̩   | uhn | on in button

@@ -18,6 +18,9 @@ fn main() {
   pairs = respeller.respell("ˈtɪətʊə".repeat(count))
   confirm("{pairs.text}-" == "TEER-tuu-uh-".repeat(count), "a long word of vowel pairs")
 
+  codas = respeller.respell("ˈbɪrdɛri".repeat(count))
+  confirm("{codas.text}-" == "BEER-deh-ree-".repeat(count), "a long word of vowels with r")
+
   syllable = respeller.respell("ˈɪ{"s".repeat(count)}ə")
   confirm(syllable.text == "I{"S".repeat(count - 1)}-suh", "a long syllable")
 

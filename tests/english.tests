@@ -229,6 +229,9 @@ test "just these sounds have a choice of spellings" {
 test "just these vowels are paired" {
   pairs = respell.english().vowel_pairs.map(pair => "{pair.first} {pair.second} | {pair.joined}")
   expect pairs == ["ɪ ə | ɪər", "ʊ ə | ʊər"]
+
+  codas = respell.english().coda_pairs.map(pair => "{pair.vowel} {pair.consonant} | {pair.joined}")
+  expect codas == ["ɪ r | ɪər", "ɛ r | ɛər", "ʊ r | ʊər"]
 }
 
 test "the marks are just those of the IPA" {
