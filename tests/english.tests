@@ -73,6 +73,13 @@ test "h, w, ʍ and j have an apostrophe after the vowel of their syllable, and n
   expect said("/əˈhɛd ˈtwɪn ˈʍɛn ˈfjuː/") == "uh-HED TWIN WHEN FYOO"
 }
 
+test "hw begins a syllable, unless a stressed short vowel keeps its h" {
+  expect said("/əˈhwaɪl ˈmiːn.hwaɪl/") == "uh-HWIGHL MEEN-hwighl"
+  expect said("/ˌoʊvərˈhwɛlm ˈsʌmhwʌt/") == "oh-ver-HWELM SUM-hwut"
+  expect said("/ˈhwɪtʃ ˈɪhwə/") == "HWITCH I'H-wuh"
+  expect Respeller(respell.english()).respell_entry("/ˈnoʊˌ(h)wɛr/").text == "NOH-hwair or NOH-wair"
+}
+
 test "a dot keeps two symbols from being read as one" { expect said("ˈnʌt.ʃɛl") == "NUT-shel" }
 
 test "spellings that would be said wrongly are avoided" {
