@@ -80,6 +80,20 @@ test "hw begins a syllable, unless a stressed short vowel keeps its h" {
   expect Respeller(respell.english()).respell_entry("/ˈnoʊˌ(h)wɛr/").text == "NOH-hwair or NOH-wair"
 }
 
+// English has no h after a syllable's vowel, so this goes by its words and not by the scheme's
+// list.
+test "each way that a word begins with h begins a syllable too, after any sound and mark" {
+  scheme = respell.english()
+  respeller = Respeller(scheme)
+  word = each("hæt", "hjuːdʒ", "hwaɪl")
+  mark = each("", ".", "ˌ")
+  alone = respeller.respell(word).words[0][0].sounds
+  for sound in scheme.sounds {
+    before = "ˈtiː{sound.symbols[0]}"
+    expect respeller.respell("{before}{mark}{word}").words[0].last()?.sounds == alone
+  }
+}
+
 test "a dot keeps two symbols from being read as one" { expect said("ˈnʌt.ʃɛl") == "NUT-shel" }
 
 test "spellings that would be said wrongly are avoided" {
