@@ -83,7 +83,7 @@ stand_in ' | ˈ
 stand_in : | ː
 stand_in t̬ | t
 
-clusters pl bl kl ɡl fl sl pr br tr dr kr ɡr fr θr ʃr tw dw kw ɡw sw θw
+clusters pl bl kl ɡl fl sl pr br tr dr kr ɡr fr θr ʃr tw dw kw ɡw sw θw hw
 clusters pj bj tj dj kj ɡj mj nj fj vj hj
 clusters sp st sk sm sn sf spl spr str skr skw spj stj skj
 coda_only ŋ

@@ -264,7 +264,7 @@ test "just these clusters begin a syllable" {
   respeller = Respeller(respell.english())
   clusters = """
     pl bl kl ɡl fl sl pr br tr dr kr ɡr fr θr ʃr tw dw kw ɡw sw θw pj bj tj dj kj ɡj mj nj fj vj hj
-    sp st sk sm sn sf spl spr str skr skw spj stj skj
+    sp st sk sm sn sf spl spr str skr skw spj stj skj hw
     """.words()
     .map(cluster => "{cluster}")
   for cluster in clusters {
