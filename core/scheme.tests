@@ -74,6 +74,13 @@ test "a house spelling is one symbol, a bar and one spelling" {
     == "line 3: a house spelling is written as house_spelling SYMBOL | LETTERS"
 }
 
+test "a line of marks can't end in a comment" {
+  line =
+    each("secondary_stress % # as in SAMPA", `primary_stress " #as in SAMPA`, "syllable_break # -")
+  expect complaint_about("vowel a | ah | spa\n\n{line}")
+    == "line 3: a comment needs a line of its own"
+}
+
 fn complaint_about(text: Str) -> Text {
   _ = Scheme.parse(text) catch error { return "{error}" }
   "accepted"
