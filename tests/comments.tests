@@ -11,3 +11,42 @@ test "# may be the last mark on its line, or a sound" {
     == "NIGHT-rayt NIGHT-rayt"
   expect english_with("consonant # | tsk | a click").respell("/ˈ#ɑ/").text == "TSKAH"
 }
+
+// A line of each kind that the English scheme accepts, none of which changes the words below.
+const lines: List<Text> = [
+  "primary_stress !",
+  "secondary_stress %",
+  "syllable_break -",
+  "syllable_break",
+  "syllable_break - #",
+  "consonant q | k | k in key",
+  "clusters tl",
+  "coda_only x",
+  "misleading zz",
+  "vowel_pair ɒ ə | ɔː",
+  "coda_pair ɒ l | ɔː",
+  "syllabic_form ŋ | n̩",
+  "never_syllabic_before x",
+  "never_syllabic_after x",
+  "stand_in & | ənd",
+  "house_spelling x | ch",
+]
+
+// A comment's words are a danger just when they're made of the table's symbols.
+type Word = as | at | the | see | marks | t
+type Comment = List<Word> where 1 <= it.size <= 4
+
+test "a comment after any kind of line is refused, or changes no respelling" (comment: Comment) {
+  words = comment.map(word => word.name)
+  respeller = english_with("{each(lines)} {each("#", "##", "#note")} {words.join(" ")}") catch _ {
+    return
+  }
+
+  plain = Respeller(respell.english())
+  for word in words {
+    text = "ˈmɑ{word}nɛz"
+    expect respeller.respell_entry(text) == plain.respell_entry(text)
+  }
+}
+
+test "without a comment, each of those lines is accepted" { _ = english_with(each(lines)) }
