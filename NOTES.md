@@ -40,4 +40,3 @@
 - Stand-ins are replaced first, so their text may hold parentheses, brackets or a separator, and `(ᵊ)` is nested. But a comma or semicolon that separates variants is never replaced. A stand-in is replaced even inside a longer symbol.
 - An optional part is just one vowel if, taken alone, it's one symbol of a vowel. So (ər) is, and (ɪə), (ɪr) and (ə.) aren't. A part that holds only a space isn't empty. A loose consonant is "right after" it only if no mark is between them.
 - An entry reports an unknown symbol once for each place where it's written. After those comes its first wrong parenthesis, and then its first variant that's empty or refused.
-- In a scheme, only a whole line can be a comment. Later in a line, `#` is a symbol or a word like any other.

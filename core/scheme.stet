@@ -62,6 +62,7 @@ pub type LineProblem =
   | wrong_stand_in
   | wrong_house_spelling
   | wrong_coda_pair
+  | misplaced_comment
 
 pub ParseError is Shown {
   fn text(self) -> Text {
@@ -74,6 +75,7 @@ pub ParseError is Shown {
       :wrong_stand_in => "a stand-in is written as stand_in CHARACTER | TEXT"
       :wrong_house_spelling => "a house spelling is written as house_spelling SYMBOL | LETTERS"
       :wrong_coda_pair => "a coda pair is written as coda_pair VOWEL CONSONANT | JOINED"
+      :misplaced_comment => "a comment needs a line of its own"
     }
   }
 }
@@ -98,9 +100,9 @@ fn Scheme.add_line(edit self, line: Str) {
     "clusters" => @clusters.extend(rest)
     "coda_only" => @coda_only.extend(rest)
     "misleading" => @misleading.append(rest.map(word => parse_misleading(word)))
-    "primary_stress" => @primary_stress.extend(rest)
-    "secondary_stress" => @secondary_stress.extend(rest)
-    "syllable_break" => @syllable_break.extend(rest)
+    "primary_stress" => @primary_stress.extend(parse_marks(rest))
+    "secondary_stress" => @secondary_stress.extend(parse_marks(rest))
+    "syllable_break" => @syllable_break.extend(parse_marks(rest))
     "vowel_pair" => @vowel_pairs.push(parse_pair(rest))
     "coda_pair" => @coda_pairs.push(parse_coda_pair(rest))
     "syllabic_form" => @syllabic_forms.push(parse_form(rest))
@@ -113,6 +115,16 @@ fn Scheme.add_line(edit self, line: Str) {
       @sounds.push(parse_sound(kind, rest))
     }
   }
+}
+
+// Some notations use # as a mark. But if words follow it, they may be a comment's, and as marks
+// they would swallow the sounds that they spell.
+fn parse_marks(words: [Text]) -> List<Text> {
+  if words.find_where(word => word.starts_with("#")) is some(at) and at < words.size - 1 {
+    fail LineProblem.misplaced_comment
+  }
+
+  words
 }
 
 fn parse_sound(kind: Kind, words: [Text]) -> Sound {

@@ -81,6 +81,20 @@ test "a line of marks can't end in a comment" {
     == "line 3: a comment needs a line of its own"
 }
 
+test "on a line of marks, just the last word may begin with #" {
+  keyword = each("primary_stress", "secondary_stress", "syllable_break")
+  for marks in ["", "#", "- #", "- #note", "a# -"] {
+    expect complaint_about("{keyword} {marks} ") == "accepted"
+  }
+
+  for marks in ["# #", "#a -", "- # - #"] {
+    expect Scheme.parse("{keyword} {marks}") fails ParseError {
+      line_number: 1,
+      problem: :misplaced_comment,
+    }
+  }
+}
+
 fn complaint_about(text: Str) -> Text {
   _ = Scheme.parse(text) catch error { return "{error}" }
   "accepted"
