@@ -38,6 +38,11 @@ test "otherwise they stay two vowels, and other vowels keep their ɪ and ə" {
   expect said("/ˈreɪdɪəʊ ˈlɪəʊ ˈfaɪə/") == "RAY-dih-oh LIH-oh FY-uh"
 }
 
+test "ɪər and ʊər are one vowel whatever their stress, unless a dot keeps the syllable" {
+  expect said("/ˈkærɪər ˈreɪndɪər ˈvæljʊər/") == "KARR-eer RAYN-deer VAL-yoor"
+  expect said("/ˈkærɪ.ər ˈkæriər ˈvæljʊ.ər/") == "KARR-ih-er KARR-ee-er VAL-yuu-er"
+}
+
 test "American ɪr, ɛr and ʊr are the vowels of deer, hair and tour" {
   respeller = Respeller(respell.english())
   beard = respeller.respell(each("/ˈbɪrd/", "/bˈɪɹd/"))
