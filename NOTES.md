@@ -1,7 +1,7 @@
 # Notes
 
 ## Open questions
-- **Should a house spelling be used even where it makes a misleading sequence that the table could avoid?** We say no. A house spelling is for every position, but SPEC.md and rule 4 say that such a sequence is always avoided, and the request for house spellings didn't lift that. So with `house_spelling ɡ | g` in the English scheme, /ˈɡoʊ/ is GOH, but /ˈɡɪv/ is still GHIV. To get GIV, take gi off the misleading list.
+None.
 
 ## What must always hold
 1. Every sound that I wrote is in the respelling once, and in order, whatever characters my table uses. Two vowels, or a vowel and a consonant such as r, that my scheme reads as one are one sound, and a consonant that it reads as syllabic is that syllabic consonant. In an entry, this holds of each reading.
@@ -12,7 +12,7 @@
 6. The stressed syllable is in capitals, and no other is.
 7. The key explains every spelling that's used, and no others. An entry's key explains those of the readings shown.
 8. Each reading of an entry is respelled exactly as if I'd typed it out as a plain transcription, and every variant's full reading is shown, in order, unless the same text already was.
-9. A sound that has a house spelling is written that way in every position, unless that would break rule 4.
+9. A sound that has a house spelling is written that way in every position, unless that would break rule 4, since avoiding a misleading sequence outranks it.
 10. A house spelling changes only letters, and never a reading's sounds, syllables or stress. A scheme with none is spelled by its table alone.
 11. A program that imports the package can be released.
 
