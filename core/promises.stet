@@ -65,9 +65,9 @@ spec fn Respeller.respells(self, word: [Syllable], phones: [Phone]) -> Bool {
     }
 }
 
-// Rules 4 and 9 of NOTES.md. The syllable's spellings suit their positions, it names just the
-// misleading sequences that it has, and no other suitable spellings would have fewer. Of those that
-// would have as few, none keeps more house spellings.
+// Rule 4 of NOTES.md. The syllable's spellings suit their positions, it names just the misleading
+// sequences that it has, and no other suitable spellings would have fewer. Of those that would have
+// as few, none keeps more house spellings.
 spec fn Respeller.is_well_spelled(
   self,
   syllable: Syllable,
