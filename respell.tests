@@ -1,3 +1,5 @@
+import ./tests/helpers { lines_of }
+
 const small_scheme = """
   consonant f | f | f in fan
   consonant n | n | n in no
@@ -15,8 +17,6 @@ const small_scheme = """
   """
 
 fn respelled(text: Str) -> Respelling { Respeller(Scheme.parse(small_scheme)).respell(text) }
-
-fn lines_of(key: [SpelledSound]) -> List<Text> { key.map(entry => "{entry}") }
 
 test "syllables are hyphenated, with the stressed one in capitals" {
   expect respelled(each("/fəˈnɛtɪk/", "fənˈɛtɪk", "[fə.ˈnɛ.tɪk]")).text == "fuh-NET-ik"
@@ -90,7 +90,7 @@ test "an unknown symbol gives no respelling" {
 }
 
 test "the key has each spelling that's used, once, in order of first use" {
-  expect respelled("kɪˈnɛtɪk").key.map(entry => "{entry}")
+  expect lines_of(respelled("kɪˈnɛtɪk").key)
     == ["k: k in key", "ih: i in sit", "n: n in no", "e: e in bed", "t: t in tie", "i: i in sit"]
 }
 

@@ -1,15 +1,11 @@
 // Adds lines with a # in them to the English scheme.
 
-import respell { Respeller, Scheme }
-
-const english_text: Str = embed "../schemes/english.txt"
-
-fn english_with(line: Str) -> Respeller { Respeller(Scheme.parse("{english_text}\n{line}")) }
+import respell { Respeller }
+import ./helpers { english_with, said }
 
 test "# may be the last mark on its line, or a sound" {
-  expect english_with("syllable_break - #").respell("/ˈnaɪt#reɪt ˈnaɪt-reɪt/").text
-    == "NIGHT-rayt NIGHT-rayt"
-  expect english_with("consonant # | tsk | a click").respell("/ˈ#ɑ/").text == "TSKAH"
+  expect said("/ˈnaɪt#reɪt ˈnaɪt-reɪt/", "syllable_break - #") == "NIGHT-rayt NIGHT-rayt"
+  expect said("/ˈ#ɑ/", "consonant # | tsk | a click") == "TSKAH"
 }
 
 // A line of each kind that the English scheme accepts, none of which changes the words below.

@@ -1,6 +1,6 @@
 // Checks the English scheme against the ways that dictionaries write each vowel of English.
 
-import respell { Respeller }
+import ./helpers { said }
 
 // A word for each of Wells's lexical sets, as Cambridge's dictionaries write it for Britain, as
 // Oxford's do, and as American ones do.
@@ -33,5 +33,5 @@ const keywords: List<(Text, Text)> = [
 
 test "each vowel is read, however a dictionary writes it" {
   (transcriptions, expected) = each(keywords)
-  expect Respeller(respell.english()).respell(transcriptions).text == expected
+  expect said(transcriptions) == expected
 }

@@ -1,6 +1,5 @@
 import respell { Kind, Respeller }
-
-fn said(transcription: Str) -> Text { Respeller(respell.english()).respell(transcription).text }
+import ./helpers { lines_of, said }
 
 test "everyday words" {
   expect said("/fəˈnɛtɪk/") == "fuh-NET-ik"
@@ -27,7 +26,7 @@ test "the vowel of time is one syllable as Oxford's dictionaries write it" {
 test "British ɪə and ʊə are one vowel if they're stressed, or are all the vowels of a word" {
   beard = Respeller(respell.english()).respell(each("/ˈbɪəd/", "/bˈɪəd/"))
   expect beard.text == "BEERD" and beard.words[0].size == 1
-  expect beard.key.map(entry => "{entry}") == ["b: b in bed", "eer: eer in deer", "d: d in dog"]
+  expect lines_of(beard.key) == ["b: b in bed", "eer: eer in deer", "d: d in dog"]
   expect said("/bɪəd/") == "beerd"
   expect said("/ˈkɪə ˈstɑːmə/") == "KEER STAH-muh"
   expect said("/ˈpɪəs ˈtʊə ˈʃeɪkˌspɪə/") == "PEERSS TOOR SHAYK-speer"
@@ -47,7 +46,7 @@ test "American ɪr, ɛr and ʊr are the vowels of deer, hair and tour" {
   respeller = Respeller(respell.english())
   beard = respeller.respell(each("/ˈbɪrd/", "/bˈɪɹd/"))
   expect beard.text == "BEERD"
-  expect beard.key.map(entry => "{entry}") == ["b: b in bed", "eer: eer in deer", "d: d in dog"]
+  expect lines_of(beard.key) == ["b: b in bed", "eer: eer in deer", "d: d in dog"]
   expect said("/ˈhɛr her ˈwɛr ˈpɪrs ˈtʊr ˈkɛrn/") == "HAIR hair WAIR PEERSS TOOR KAIRN"
   expect said("/ˈkɛrfəl ˈjɪr.li ˈreɪndɪr/") == "KAIR-fuhl YEER-lee RAYN-deer"
   expect said("/ˈhɪr ɪz/") == "HEER iz"
@@ -68,7 +67,7 @@ test "h, w, ʍ and j have an apostrophe after the vowel of their syllable, and n
   respeller = Respeller(respell.english())
   rioja = respeller.respell("/rɪˈɒhə/")
   expect rioja.text == "rih-O'H-uh"
-  expect rioja.key.any(entry => "{entry}" == "'h: h in hat")
+  expect lines_of(rioja.key).has("'h: h in hat")
 
   rowan = respeller.respell("/ˈrɒwən/")
   expect rowan.text == "RO'W-uhn"

@@ -1,10 +1,9 @@
 // Respells entries as dictionaries print them.
 
-import respell { Entry, EntryError, Respeller, Scheme, SpelledSound, UnknownSymbol }
+import respell { Entry, EntryError, Respeller, Scheme, UnknownSymbol }
+import ./helpers { english_with, lines_of }
 
 fn entry(text: Str) -> Entry { Respeller(respell.english()).respell_entry(text) }
-
-fn lines_of(key: [SpelledSound]) -> List<Text> { key.map(line => "{line}") }
 
 // Each unknown symbol, and its offset.
 fn unknown_in(text: Str) -> List<(Text, Size)> {
@@ -15,18 +14,11 @@ fn unknown_in(text: Str) -> List<(Text, Size)> {
   []
 }
 
-// What an entry gives, or why it's refused, with these lines added to the English scheme.
-fn said_with(lines: Str, text: Str) -> Text {
-  var scheme = respell.english()
-  added = Scheme.parse(lines)
-  scheme.sounds.extend(added.sounds)
-  scheme.primary_stress = added.primary_stress
-  scheme.stand_ins.extend(added.stand_ins)
-  respeller = Respeller(scheme)
+// An entry's text, or why it's refused, with any lines added to the English scheme.
+fn answer_to(text: Str, lines: Str = "") -> Text {
+  respeller = english_with(lines)
   respeller.respell_entry(text).text catch error { "{error}" }
 }
-
-fn said(text: Str) -> Text { said_with("", text) }
 
 test "variants are joined by or, and share a key in order of first use" {
   either = entry(each("/ˈiːðər/, /ˈaɪðər/", "/ˈiːðər; ˈaɪðər/", "ˈiːðər, ˈaɪðər"))
@@ -38,7 +30,7 @@ test "variants are joined by or, and share a key in order of first use" {
 
 test "brackets go around the whole entry or around its variants" {
   text = each(" [ i, u; ə ] ", "[i], /u/; [ə]", "/i/, u, (/ə/)", "/i/, u, /ə/", "i,\u{a0}/u/,\nə")
-  expect said(text) == "ee or oo or uh"
+  expect answer_to(text) == "ee or oo or uh"
 }
 
 test "any other bracket is an unknown symbol" {
@@ -53,7 +45,7 @@ test "a reading with the text of an earlier one is left out, and so are its line
   expect button.text == "BUT-uhn"
   expect lines_of(button.key)
     == ["b: b in bed", "u: u in cup", "t: t in top", "uh: a in about", "n: n in net"]
-  expect said("i, u, iː, ˈi") == "ee or oo or EE"
+  expect answer_to("i, u, iː, ˈi") == "ee or oo or EE"
 }
 
 test "an entry's unmarked consonants are syllabic as a transcription's are" {
@@ -85,7 +77,7 @@ test "an empty or refused variant refuses the entry" {
   expect entry("/i, st, uˈ/") fails :refused_variant(4, :no_vowel("st"))
 }
 
-test said {
+test answer_to {
   "i()"     => "the parentheses at byte 1 are empty"
   "i(t(s))" => "the parenthesis at byte 3 is inside another pair"
   "i)"      => "the parenthesis at byte 1 has no match in its variant"
@@ -95,44 +87,44 @@ test said {
 }
 
 test "a comma or semicolon that's listed on its own is no separator" {
-  expect said_with("consonant , | q | q", "i, u; ə") == "eeq oo or uh"
-  expect said_with("consonant t, | q | q", "it, ut,u") == "eet or oo-qoo"
-  expect said_with("consonant / | q | q", "/i, u/") == "qee or ooq"
+  expect answer_to("i, u; ə", "consonant , | q | q") == "eeq oo or uh"
+  expect answer_to("it, ut,u", "consonant t, | q | q") == "eet or oo-qoo"
+  expect answer_to("/i, u/", "consonant / | q | q") == "qee or ooq"
 }
 
 test "a variant is read with all of its optional parts, and then with none" {
-  expect said("/ˈlɛtə(r)/") == "LET-er or LET-uh"
-  expect said("/ˈkɑː(r)l/") == "KARL or KAHL"
-  expect said(each("/ˈn(j)uːz/, /ˈnuːs/", "/'n(j)u:z/, /ˈnuːs/")) == "NYOOZ or NOOZ or NOOSS"
-  expect said("/ˈn(j)uːtə(r)/") == "NYOO-ter or NOO-tuh"
-  expect said("/(ðə) ˈheɪɡ/") == "dhuh HAYG or HAYG"
-  expect said("/ˈaɪs( )ˌkriːm/") == "EYESS kreem or EYESS-kreem"
+  expect answer_to("/ˈlɛtə(r)/") == "LET-er or LET-uh"
+  expect answer_to("/ˈkɑː(r)l/") == "KARL or KAHL"
+  expect answer_to(each("/ˈn(j)uːz/, /ˈnuːs/", "/'n(j)u:z/, /ˈnuːs/")) == "NYOOZ or NOOZ or NOOSS"
+  expect answer_to("/ˈn(j)uːtə(r)/") == "NYOO-ter or NOO-tuh"
+  expect answer_to("/(ðə) ˈheɪɡ/") == "dhuh HAYG or HAYG"
+  expect answer_to("/ˈaɪs( )ˌkriːm/") == "EYESS kreem or EYESS-kreem"
 }
 
 test "the short reading keeps a vowel that a loose consonant follows" {
-  expect said("/ˈhɛl(ə)n/") == "HEL-uhn"
-  expect said("/ˈfæm(ɪ)li/") == "FAM-ih-lee or FAM-lee"
-  expect said("/ˈsɛv(ə)r(ə)l/") == "SEV-er-uhl or SEV-ruhl"
-  expect said("/ˈpæt(ər)n, ˈhɛl(ɪ)n.ə/") == "PAT-ern or HEL-in-uh"
+  expect answer_to("/ˈhɛl(ə)n/") == "HEL-uhn"
+  expect answer_to("/ˈfæm(ɪ)li/") == "FAM-ih-lee or FAM-lee"
+  expect answer_to("/ˈsɛv(ə)r(ə)l/") == "SEV-er-uhl or SEV-ruhl"
+  expect answer_to("/ˈpæt(ər)n, ˈhɛl(ɪ)n.ə/") == "PAT-ern or HEL-in-uh"
 }
 
 test "a consonant isn't loose before one that's read as syllabic" {
-  expect said("/ˈneɪʃ(ə)nl/") == "NAY-shuh-nuhl or NAYSH-nuhl"
+  expect answer_to("/ˈneɪʃ(ə)nl/") == "NAY-shuh-nuhl or NAYSH-nuhl"
 }
 
 test "it keeps no other part" {
-  expect said("/ˈhɛl(əs)n/") == "HEL-uh-suhn or HELN"
-  expect said("/ˈhɛl(ɪə)n/") == "HEL-ih-uhn or HELN"
-  expect said("/ˈhɛl(n̩)m/") == "HEL-uhnm or HELM"
-  expect said("/ˈhɛl(ə)t/") == "HEL-uht or HELT"
-  expect said(each("/ˈhɛl(ə).nti/", "/ˈhɛl(ə)ˌnti/")) == "HEL-uhn-tee or HELN-tee"
+  expect answer_to("/ˈhɛl(əs)n/") == "HEL-uh-suhn or HELN"
+  expect answer_to("/ˈhɛl(ɪə)n/") == "HEL-ih-uhn or HELN"
+  expect answer_to("/ˈhɛl(n̩)m/") == "HEL-uhnm or HELM"
+  expect answer_to("/ˈhɛl(ə)t/") == "HEL-uht or HELT"
+  expect answer_to(each("/ˈhɛl(ə).nti/", "/ˈhɛl(ə)ˌnti/")) == "HEL-uhn-tee or HELN-tee"
 }
 
 test "a short reading is left out if it's refused, or has the text of an earlier reading" {
-  expect said("/ˈhɪs.t(ə)r.i/") == "HISS-ter-ee"
-  expect said("/(ˈiː)/, /ˈb(u)ːt/") == "EE or BOOT"
-  expect said("/ˈbɪə(r)/") == "BEER"
-  expect said("/ˈlɛtə, ˈlɛtə(r)/") == "LET-uh or LET-er"
+  expect answer_to("/ˈhɪs.t(ə)r.i/") == "HISS-ter-ee"
+  expect answer_to("/(ˈiː)/, /ˈb(u)ːt/") == "EE or BOOT"
+  expect answer_to("/ˈbɪə(r)/") == "BEER"
+  expect answer_to("/ˈlɛtə, ˈlɛtə(r)/") == "LET-uh or LET-er"
 }
 
 test "an unknown symbol in an optional part is reported, even if the parentheses are wrong" {
@@ -161,15 +153,15 @@ test "listing either parenthesis on its own turns off optional parts" {
   expect clicks.respell_entry("(a)") fails :unknown_symbols([
     UnknownSymbol { symbol: ")", offset: 2 },
   ])
-  expect said_with("consonant ) | q | q", "i(t)") == "not in the table: “(” (U+0028) at byte 1"
-  expect said_with("consonant (t) | q | q", "i(t)") == "eet or ee"
+  expect answer_to("i(t)", "consonant ) | q | q") == "not in the table: “(” (U+0028) at byte 1"
+  expect answer_to("i(t)", "consonant (t) | q | q") == "eet or ee"
 }
 
 test "the English scheme's stand-ins are read as their text" {
-  expect said("/ˈlet̬.əʳ/") == "LET-er or LET-uh"
-  expect said("/'bi:t/") == "BEET"
-  expect said("/ˈteɪ.bᵊl/") == "TAY-buhl"
-  expect said("/ˈhɪs.tᵊr.i/") == "HISS-ter-ee"
+  expect answer_to("/ˈlet̬.əʳ/") == "LET-er or LET-uh"
+  expect answer_to("/'bi:t/") == "BEET"
+  expect answer_to("/ˈteɪ.bᵊl/") == "TAY-buhl"
+  expect answer_to("/ˈhɪs.tᵊr.i/") == "HISS-ter-ee"
   expect respell.english().stand_ins.map(one => "{one.character} {one.text}")
     == ["ᵊ (ə)", "ʳ (r)", "' ˈ", ": ː", "t̬ t"]
 }
@@ -183,31 +175,31 @@ test "a fault in or after a stand-in is reported once, as it was written" {
   expect unknown_in("/'bɪ:d/") == [(":", 5)]
   expect unknown_in("/'ʃeɪk,spɪə/") == [(",", 8)]
   expect unknown_in("t̬ᵊɾ, t̬̪a") == [("ɾ", 6), ("t̬̪", 10)]
-  expect said_with("stand_in ! | ʔaʔ", "t!") == "not in the table: “!” (U+0021) at byte 1"
+  expect answer_to("t!", "stand_in ! | ʔaʔ") == "not in the table: “!” (U+0021) at byte 1"
   expect entry("'lɛt(əʳ)") fails :nested_parenthesis(8)
 }
 
 test "a stand-in's text isn't replaced again" {
-  expect said_with("stand_in ! | i:", "t!") == "not in the table: “!” (U+0021) at byte 1"
-  expect said_with("stand_in ! | !", "ti!") == "not in the table: “!” (U+0021) at byte 2"
+  expect answer_to("t!", "stand_in ! | i:") == "not in the table: “!” (U+0021) at byte 1"
+  expect answer_to("ti!", "stand_in ! | !") == "not in the table: “!” (U+0021) at byte 2"
 }
 
 test "a character that's listed on its own is no stand-in" {
-  expect said_with("consonant ' | q | q", "'bi:t") == "qbeet"
-  expect said_with("primary_stress :", "b:it") == "BEET"
-  expect said_with("consonant t' | q | q", "t'a") == "TA"
+  expect answer_to("'bi:t", "consonant ' | q | q") == "qbeet"
+  expect answer_to("b:it", "primary_stress :") == "BEET"
+  expect answer_to("t'a", "consonant t' | q | q") == "TA"
 }
 
 test "a stand-in matches however its accent is encoded" {
-  expect said_with("stand_in é | ˈeɪ", each("dé", "de\u{301}")) == "DAY"
+  expect answer_to(each("dé", "de\u{301}"), "stand_in é | ˈeɪ") == "DAY"
 }
 
 test "a stand-in's text is read as if it were typed" {
-  expect said_with("stand_in = | \u{329}", "ˈfɪlm=") == "FIL-uhm"
-  expect said_with("stand_in ⟨ | [\nstand_in ⟩ | ]", "⟨i, u⟩") == "ee or oo"
-  expect said_with("stand_in ~ | ;", "i ~ u") == "ee or oo"
+  expect answer_to("ˈfɪlm=", "stand_in = | \u{329}") == "FIL-uhm"
+  expect answer_to("⟨i, u⟩", "stand_in ⟨ | [\nstand_in ⟩ | ]") == "ee or oo"
+  expect answer_to("i ~ u", "stand_in ~ | ;") == "ee or oo"
 }
 
 test "a comma that's a stand-in still separates variants" {
-  expect said_with("stand_in , | ˌ", "/'ʃeɪk,spɪə, 'i/") == "SHAYK-speer or EE"
+  expect answer_to("/'ʃeɪk,spɪə, 'i/", "stand_in , | ˌ") == "SHAYK-speer or EE"
 }

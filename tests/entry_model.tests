@@ -2,6 +2,7 @@
 // plain transcriptions give. Every symbol here is one character, apart from ər and əː.
 
 import respell { Entry, EntryError, Respeller, Respelling, SpelledSound, UnknownSymbol }
+import ./helpers { english_with }
 
 // A character as it's read, and the offset of what was written for it.
 type Letter = (Char, Size)
@@ -169,12 +170,9 @@ type Oddity = Size where it < oddities.size
 test "in any text, what's reported as unknown is at its offset, once and in order" (
   drawn: List<Oddity>,
 ) {
-  var scheme = respell.english()
-  scheme.stand_ins.extend(
-    respell.Scheme.parse("stand_in = | \u{329}\nstand_in _ | \u{361}").stand_ins
-  )
+  respeller = english_with("stand_in = | \u{329}\nstand_in _ | \u{361}")
   text = drawn.map(oddity => oddities[oddity]).join("")
-  _ = Respeller(scheme).respell_entry(text) catch EntryError(error) {
+  _ = respeller.respell_entry(text) catch EntryError(error) {
     :unknown_symbols(found) = error else return
     expect found.size > 0 and found.all(one => text[one.offset..].starts_with(one.symbol))
     for at in 1..found.size { expect found[at - 1].offset < found[at].offset }

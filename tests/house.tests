@@ -1,18 +1,7 @@
 // Adds house spellings to the English scheme.
 
-import respell { HouseSpelling, Respeller, Scheme, SchemeError, SpelledSound }
-
-// Each of these is what follows the keyword on a line, and they're separated by commas.
-fn english_with(spellings: Str) -> Respeller {
-  lines = spellings.split(',').map(one => "house_spelling {one}").join("\n")
-  var scheme = respell.english()
-  scheme.house_spellings.extend(Scheme.parse(lines).house_spellings)
-  Respeller(scheme)
-}
-
-fn said(spellings: Str, text: Str) -> Text { english_with(spellings).respell(text).text }
-
-fn lines_of(key: [SpelledSound]) -> List<Text> { key.map(line => "{line}") }
+import respell { HouseSpelling, Respeller, Scheme, SchemeError }
+import ./helpers { english_with, lines_of, said }
 
 test "the English scheme has none, and a program can add one" {
   var scheme = respell.english()
@@ -24,7 +13,7 @@ test "the English scheme has none, and a program can add one" {
 }
 
 test "a house spelling is used in every position, whichever symbols name its sound" {
-  respeller = english_with(each("aɪ | igh", "ʌɪ | igh"))
+  respeller = english_with(each("house_spelling aɪ | igh", "house_spelling ʌɪ | igh"))
   levi = respeller.respell("/ˈliːvaɪ/")
   expect levi.text == "LEE-vigh"
   expect lines_of(levi.key) == ["l: l in leg", "ee: ee in see", "v: v in van", "igh: i in time"]
@@ -35,7 +24,7 @@ test "a house spelling is used in every position, whichever symbols name its sou
 }
 
 test "an entry uses them, and leaves out a reading that they make the same as an earlier one" {
-  respeller = english_with("aɪ | igh, ð | th")
+  respeller = english_with("house_spelling aɪ | igh\nhouse_spelling ð | th")
   expect respeller.respell_entry("/ˈiːðər/, /ˈaɪðər/").text == "EE-ther or IGH-ther"
 
   booth = respeller.respell_entry("/ˈbuːð, ˈbuːθ/")
@@ -44,44 +33,50 @@ test "an entry uses them, and leaves out a reading that they make the same as an
 }
 
 test "the same one may be given twice" {
-  respeller = english_with(each("ʧ | ch", "ʧ | ch, tʃ | ch", "ʧ | ch, ʧ | ch"))
+  again = each("", "house_spelling tʃ | ch", "house_spelling ʧ | ch")
+  respeller = english_with("house_spelling ʧ | ch\n{again}")
   expect respeller.respell("/ˈmætʃ/").text == "MACH"
   expect respeller.respell("/ˈtʃɪn/").text == "CHIN"
 }
 
 test "the vowel that a pair becomes has its own, and so has a consonant that's read as syllabic" {
-  respeller = english_with("l̩ | el, ɪər | ear")
+  respeller = english_with("house_spelling l̩ | el\nhouse_spelling ɪər | ear")
   bottle = respeller.respell("/ˈteɪbl/")
   expect bottle.text == "TAY-bel"
   expect lines_of(bottle.key).has("el: le in bottle")
   expect respeller.respell(each("/ˈbɪəd/", "/ˈbɪrd/")).text == "BEARD"
   expect respeller.respell("/ˈteɪbəl/").text == "TAY-buhl"
-  expect said("l | ll, ɪ | y, ə | a", "/ˈteɪbl ˈbɪəd ˈlɪvə/") == "TAY-buhl BEERD LLYV-a"
+  expect said(
+    "/ˈteɪbl ˈbɪəd ˈlɪvə/",
+    "house_spelling l | ll\nhouse_spelling ɪ | y\nhouse_spelling ə | a",
+  ) == "TAY-buhl BEERD LLYV-a"
 }
 
 test "a scheme is refused for a wrong one, naming its symbol or its letters" {
-  expect english_with("ʔ | t") fails SchemeError.not_a_sound("ʔ")
-  expect english_with("ˈ | x") fails SchemeError.not_a_sound("ˈ")
-  expect english_with("ɪə | ear") fails SchemeError.not_a_sound("ɪə")
-  expect english_with("aɪ | IGH") fails SchemeError.invalid_letters("IGH")
-  expect english_with("aɪ | i-e") fails SchemeError.invalid_letters("i-e")
-  expect english_with("aɪ | igh:open") fails SchemeError.invalid_letters("igh:open")
-  expect english_with("aɪ | '") fails SchemeError.no_capitals("'")
-  expect english_with("aɪ | igh, ʌɪ | y") fails SchemeError.two_house_spellings("ʌɪ")
+  expect english_with("house_spelling ʔ | t") fails SchemeError.not_a_sound("ʔ")
+  expect english_with("house_spelling ˈ | x") fails SchemeError.not_a_sound("ˈ")
+  expect english_with("house_spelling ɪə | ear") fails SchemeError.not_a_sound("ɪə")
+  expect english_with("house_spelling aɪ | IGH") fails SchemeError.invalid_letters("IGH")
+  expect english_with("house_spelling aɪ | i-e") fails SchemeError.invalid_letters("i-e")
+  expect english_with("house_spelling aɪ | igh:open") fails SchemeError.invalid_letters("igh:open")
+  expect english_with("house_spelling aɪ | '") fails SchemeError.no_capitals("'")
+
+  lines = "house_spelling aɪ | igh\nhouse_spelling ʌɪ | y"
+  expect english_with(lines) fails SchemeError.two_house_spellings("ʌɪ")
 }
 
 test "a house spelling gives way in just the syllables where the table avoids a sequence" {
-  respelling = english_with("ɡ | g").respell("/ˈɡɪvɡoʊ/")
+  respelling = english_with("house_spelling ɡ | g").respell("/ˈɡɪvɡoʊ/")
   expect respelling.text == "GHIV-goh"
   expect lines_of(respelling.key).filter(line => line.starts_with("g"))
     == ["gh: g in go", "g: g in go"]
-  expect said("aɪ | y", "/ˈtaɪm ˈjaɪ/") == "TYM YIGH"
+  expect said("/ˈtaɪm ˈjaɪ/", "house_spelling aɪ | y") == "TYM YIGH"
 }
 
 test "it stays if another sound can avoid the sequence" {
-  expect said("aɪ | igh", "/ˈɡaɪ/") == "GHIGH"
-  expect said("uː | ew", "/ˈɡuː/") == "GHEW"
-  expect said("uː | ew, s | s", "/ˈɡuːs/") == "GHEWSS"
+  expect said("/ˈɡaɪ/", "house_spelling aɪ | igh") == "GHIGH"
+  expect said("/ˈɡuː/", "house_spelling uː | ew") == "GHEW"
+  expect said("/ˈɡuːs/", "house_spelling uː | ew\nhouse_spelling s | s") == "GHEWSS"
 }
 
 test "it stays if the table can't avoid the sequence either, and the result names it" {

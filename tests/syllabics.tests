@@ -1,13 +1,12 @@
 // Checks which unmarked consonants are read as syllabic.
 
 import respell { Respeller, Scheme }
-
-fn said(transcription: Str) -> Text { Respeller(respell.english()).respell(transcription).text }
+import ./helpers { lines_of, said }
 
 test "a loose l, m or n after a consonant is read as though it were marked" {
   respelling = Respeller(respell.english()).respell(each("/ˈteɪbl/", "/ˈteɪ.bl/", "/ˈteɪbɫ/"))
   expect respelling.text == "TAY-buhl"
-  expect respelling.key.any(line => "{line}" == "uhl: le in bottle")
+  expect lines_of(respelling.key).has("uhl: le in bottle")
   expect said("/ˈpeɪʃnt ˈwɪmbldən ˈrɪðm/") == "PAY-shuhnt WIM-buhl-duhn RIDH-uhm"
 }
 
