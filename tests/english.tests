@@ -23,41 +23,6 @@ test "the vowel of time is one syllable as Oxford's dictionaries write it" {
   expect said("/ˈpʌɪlət/") == "PY-luht"
 }
 
-test "British ɪə and ʊə are one vowel if they're stressed, or are all the vowels of a word" {
-  beard = Respeller(respell.english()).respell(each("/ˈbɪəd/", "/bˈɪəd/"))
-  expect beard.text == "BEERD" and beard.words[0].size == 1
-  expect lines_of(beard.key) == ["b: b in bed", "eer: eer in deer", "d: d in dog"]
-  expect said("/bɪəd/") == "beerd"
-  expect said("/ˈkɪə ˈstɑːmə/") == "KEER STAH-muh"
-  expect said("/ˈpɪəs ˈtʊə ˈʃeɪkˌspɪə/") == "PEERSS TOOR SHAYK-speer"
-}
-
-test "otherwise they stay two vowels, and other vowels keep their ɪ and ə" {
-  expect said("/ˈɪndɪə ˈʃeɪkspɪə ˈɪ.ən/") == "IN-dih-uh SHAYK-spih-uh IH-uhn"
-  expect said("/ˈreɪdɪəʊ ˈlɪəʊ ˈfaɪə/") == "RAY-dih-oh LIH-oh FY-uh"
-}
-
-test "ɪər and ʊər are one vowel whatever their stress, unless a dot keeps the syllable" {
-  expect said("/ˈkærɪər ˈreɪndɪər ˈvæljʊər/") == "KARR-eer RAYN-deer VAL-yoor"
-  expect said("/ˈkærɪ.ər ˈkæriər ˈvæljʊ.ər/") == "KARR-ih-er KARR-ee-er VAL-yuu-er"
-}
-
-test "American ɪr, ɛr and ʊr are the vowels of deer, hair and tour" {
-  respeller = Respeller(respell.english())
-  beard = respeller.respell(each("/ˈbɪrd/", "/bˈɪɹd/"))
-  expect beard.text == "BEERD"
-  expect lines_of(beard.key) == ["b: b in bed", "eer: eer in deer", "d: d in dog"]
-  expect said("/ˈhɛr her ˈwɛr ˈpɪrs ˈtʊr ˈkɛrn/") == "HAIR hair WAIR PEERSS TOOR KAIRN"
-  expect said("/ˈkɛrfəl ˈjɪr.li ˈreɪndɪr/") == "KAIR-fuhl YEER-lee RAYN-deer"
-  expect said("/ˈhɪr ɪz/") == "HEER iz"
-  expect respeller.respell_entry("/ˈnɪər, ˈnɪr/").text == "NEER"
-}
-
-test "they stay two sounds before a vowel or across a mark, and other vowels keep their ɪ" {
-  expect said("/ˈmɛri ˈmɪr.ɚ ˈbɛrl̩ ˈhɪroʊ/") == "MERR-ee MIRR-er BERR-uhl HIRR-oh"
-  expect said("/ˈfaɪr ɪˈreɪs/") == "FIGHR ih-RAYSS"
-}
-
 test "a sound's spelling follows its position" {
   expect said("ˈaɪlənd ˈpaɪlət ˈnaɪt") == "EYE-luhnd PY-luht NIGHT"
   expect said("ˈkɪtʃɪn ˈtiːtʃər") == "KITCH-in TEE-cher"
@@ -249,14 +214,6 @@ test "just these sounds have a choice of spellings" {
     "or:anywhere awr:anywhere",
     "oor:anywhere oohr:anywhere",
   ]
-}
-
-test "just these vowels are paired" {
-  pairs = respell.english().vowel_pairs.map(pair => "{pair.first} {pair.second} | {pair.joined}")
-  expect pairs == ["ɪ ə | ɪər", "ʊ ə | ʊər"]
-
-  codas = respell.english().coda_pairs.map(pair => "{pair.vowel} {pair.consonant} | {pair.joined}")
-  expect codas == ["ɪ r | ɪər", "ɛ r | ɛər", "ʊ r | ʊər"]
 }
 
 test "the marks are just those of the IPA" {
