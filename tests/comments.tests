@@ -1,11 +1,17 @@
 // Adds lines with a # in them to the English scheme.
 
 import respell { Respeller }
-import ./helpers { english_with, said }
+import ./helpers { english_with, lines_of, said }
 
 test "# may be the last mark on its line, or a sound" {
   expect said("/ˈnaɪt#reɪt ˈnaɪt-reɪt/", "syllable_break - #") == "NIGHT-rayt NIGHT-rayt"
   expect said("/ˈ#ɑ/", "consonant # | tsk | a click") == "TSKAH"
+}
+
+test "a # in a sound's example is part of the example" {
+  respelling = english_with("consonant q | k | k in key # note").respell("/ˈqɑ/")
+  expect respelling.text == "KAH"
+  expect lines_of(respelling.key)[0] == "k: k in key # note"
 }
 
 // A line of each kind that the English scheme accepts, none of which changes the words below.

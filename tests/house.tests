@@ -73,6 +73,12 @@ test "a house spelling gives way in just the syllables where the table avoids a 
   expect said("/ˈtaɪm ˈjaɪ/", "house_spelling aɪ | y") == "TYM YIGH"
 }
 
+test "a combined key has both the house spelling and the one that it gave way to" {
+  respeller = english_with("house_spelling ɡ | g")
+  key = respell.combined_key([respeller.respell("/ˈɡoʊ/"), respeller.respell("/ˈɡɪv/")])
+  expect lines_of(key) == ["g: g in go", "gh: g in go", "i: i in sit", "oh: o in go", "v: v in van"]
+}
+
 test "it stays if another sound can avoid the sequence" {
   expect said("/ˈɡaɪ/", "house_spelling aɪ | igh") == "GHIGH"
   expect said("/ˈɡuː/", "house_spelling uː | ew") == "GHEW"

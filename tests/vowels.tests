@@ -110,6 +110,22 @@ test "they stay two sounds before a vowel or across a mark, and other vowels kee
   expect said("/ˈfaɪr ɪˈreɪs/") == "FIGHR ih-RAYSS"
 }
 
+test "each reading of an entry has its own coda pairs" {
+  respeller = Respeller(respell.english())
+  expect respeller.respell_entry("/ˈmɛr(ɪ)lənd/").text == "MERR-ih-luhnd or MAIR-luhnd"
+  expect respeller.respell_entry("/ˈhɛr(ə)ld/").text == "HERR-uhld"
+}
+
+test "the vowel that a coda pair becomes avoids a misleading sequence, and has one line of the key" {
+  dour = Respeller(respell.english()).respell("/ˈdʊr/")
+  expect dour.text == "DOOHR"
+  expect lines_of(dour.key) == ["d: d in dog", "oohr: our in tour"]
+}
+
+test "the house spellings of a coda pair's sounds are used only where they stay two" {
+  expect said("/ˈbɪrd ˈmɪrər/", "house_spelling ɪ | y\nhouse_spelling r | rh") == "BEERD MYRH-er"
+}
+
 // Each way to write a vowel of kit, dress or foot, and how a British dictionary writes it with r.
 const vowels_with_r: List<(Text, Text)> = [("ɪ", "ɪər"), ("ɛ", "ɛər"), ("e", "eər"), ("ʊ", "ʊər")]
 
