@@ -67,7 +67,7 @@ pub spec fn Inventory.follows(self, scheme: Scheme) -> Bool {
     and (every at, sound in @sounds { is_copy_of(sound, scheme.sounds[at]) })
     and knows_all(@symbols, scheme, scheme.sounds.size)
     and knows_only(@symbols, scheme)
-    and has_pairs(@pairs, scheme.vowel_pairs, scheme.coda_pairs, @symbols)
+    and has_pairs(@pairs, pairs_in(scheme), @symbols)
     and are_syllabics_of(@syllabics, scheme, @symbols)
     and has_stand_ins(@stand_ins, scheme.stand_ins)
     and has_house_spellings(@house_spellings, scheme.house_spellings, @symbols)

@@ -23,14 +23,14 @@ test "a cluster is made of consonants, and the first may begin a syllable" {
   expect inventory_with("coda_only {each("a", "x", "st")}") fails :not_a_consonant(_)
 }
 
-test "a pair is two of the table's vowels, and becomes one of them" {
+test "a vowel pair is two of the table's vowels, and becomes one of them" {
   other = each("t", "n̩", "x", "aa", "ˈ")
   pair = each("_ a | a", "a _ | a", "a a | _").replace("_", other)
   expect complaint_about("syllabic_consonant n̩ | uhn | button\nvowel_pair {pair}")
     == "“{other}” isn't one of the table's vowels"
 }
 
-test "a pair has one meaning, whichever symbols it's written in" {
+test "a vowel pair has one meaning, whichever symbols it's written in" {
   lines = "short_vowel i ɪ | i | sit\nvowel_pair i a | a"
   expect inventory_with("{lines}\nvowel_pair ɪ a | a").pairs.vowels.size == 1
   expect inventory_with("{lines}\nvowel_pair ɪ a | i") fails :duplicate_symbol("ɪ a")

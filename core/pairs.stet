@@ -1,5 +1,5 @@
-// Reads two sounds as one vowel where the scheme pairs them, as English does the ɪ and ə of British
-// "beard", and the ɪ and r of American "beard".
+// Reads two sounds as one vowel where the scheme pairs them. A pair is either a vowel pair, such as
+// the ɪ and ə of British "beard", or a coda pair, such as the ɪ and r of American "beard".
 //
 // This can't be left to the search for symbols, since it depends on the rest of the word.
 
@@ -39,6 +39,10 @@ pub fn Pairs.join(self, word: [Phone]) -> List<Phone> {
     decreases word.size - at
 
     if @one_vowel(word[at..], has_two_nuclei) is some(vowel) {
+      // Without these two steps, the invariants take a long search, which an importer may not
+      // finish.
+      prove @joined(word, at) == [vowel] + @joined(word, at + 2)
+      prove marks_of(word[..at + 2]) == marks_of(word[..at]) + marks_of([vowel])
       joined.push(vowel)
       at += 2
     } else {
@@ -56,14 +60,28 @@ fn Pairs.one_vowel(self, rest: [Phone], has_two_nuclei: Bool) -> Phone? {
 
   // A stress mark between two vowels isn't a break, and only shows as the second one's stress.
   if second.follows_break or second.stress != :unstressed { return none }
-  if second.kind.is_nucleus() {
-    if first.stress == :unstressed and not has_two_nuclei { return none }
-  } else if rest.get(2) is some(next) and next.kind.is_nucleus() {
-    return none
+
+  may_join = if second.kind.is_nucleus() {
+    may_join_vowel_pair(first, has_two_nuclei)
+  } else {
+    may_join_coda_pair(rest.get(2))
   }
 
+  if not may_join { return none }
   (sound, kind) = try @vowels.get((first.sound, second.sound))
   Phone { ..first, sound, kind }
+}
+
+// A vowel pair is one vowel if it's stressed, or is all the vowels of its word. So "beard" has one
+// syllable, and "India" has three.
+fn may_join_vowel_pair(first: Phone, has_two_nuclei: Bool) -> Bool {
+  first.stress != :unstressed or has_two_nuclei
+}
+
+// A coda pair is one vowel unless a nucleus comes next. So "hair" has no r of its own, and "merry"
+// has one.
+fn may_join_coda_pair(next: Phone?) -> Bool {
+  not (next is some(phone) and phone.kind.is_nucleus())
 }
 
 // The word from this phone on, with its pairs joined by the rules in README.md.

@@ -103,7 +103,7 @@ fn Scheme.add_line(edit self, line: Str) {
     "primary_stress" => @primary_stress.extend(parse_marks(rest))
     "secondary_stress" => @secondary_stress.extend(parse_marks(rest))
     "syllable_break" => @syllable_break.extend(parse_marks(rest))
-    "vowel_pair" => @vowel_pairs.push(parse_pair(rest))
+    "vowel_pair" => @vowel_pairs.push(parse_vowel_pair(rest))
     "coda_pair" => @coda_pairs.push(parse_coda_pair(rest))
     "syllabic_form" => @syllabic_forms.push(parse_form(rest))
     "never_syllabic_before" => @never_syllabic_before.extend(rest)
@@ -138,7 +138,7 @@ fn parse_sound(kind: Kind, words: [Text]) -> Sound {
   }
 }
 
-fn parse_pair(words: [Text]) -> VowelPair {
+fn parse_vowel_pair(words: [Text]) -> VowelPair {
   [first, second, "|", joined] = words else fail LineProblem.wrong_pair
   VowelPair { first, second, joined }
 }
