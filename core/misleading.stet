@@ -4,21 +4,12 @@
 // many combinations to try them all. But two drafts that have the same unfinished sequence at their
 // ends fare alike from there on, so only the better one has to be kept.
 
-part proofs/misleading
+part misleading/patterns, proofs/misleading
 
 // Where in a syllable a sequence misleads.
 pub type Anchor = anywhere | start | end | whole
 
 pub data Misleading { letters: Text, anchor: Anchor = :anywhere }
-
-// Stands for either edge of a syllable. A checked table has it in no spelling or sequence.
-const edge = "-"
-
-// A pattern is a sequence's letters with the edges that it's anchored to. The prefixes are those of
-// every pattern, including the whole of it.
-pub type Avoider { patterns: Map<List<u8>, Misleading>, prefixes: Set<List<u8>> }
-  claim every pattern, _ in @patterns { pattern.size == 0 or @prefixes.has(pattern) }
-  claim every prefix in @prefixes { prefix.size <= 1 or @prefixes.has(prefix[..prefix.size - 1]) }
 
 // The spellings that a sound may have in its place, in order of preference. Any house spelling is
 // one of them, and choosing another is a departure from it.
@@ -31,46 +22,6 @@ type Draft {
   departures: Size = 0,
   choice: Size = 0,    // Which spelling its last sound has.
   previous: Size = 0,  // Which draft for one sound fewer it continues.
-}
-
-fn Misleading.pattern(self) -> Text {
-  claim result == pattern_of(self)
-
-  match @anchor {
-    :anywhere => @letters
-    :start => "{edge}{@letters}"
-    :end => "{@letters}{edge}"
-    :whole => "{edge}{@letters}{edge}"
-  }
-}
-
-pub fn Avoider.new(sequences: [Misleading]) -> Avoider {
-  claim result.lists(sequences)
-
-  var patterns = Map<List<u8>, Misleading>(), prefixes = Set<List<u8>>()
-  for at, sequence in sequences {
-    invariant every pattern, _ in patterns { pattern.size == 0 or prefixes.has(pattern) }
-    invariant every prefix in prefixes {
-      prefix.size <= 1 or prefixes.has(prefix[..prefix.size - 1])
-    }
-
-    invariant every done in sequences[..at] { patterns.has(pattern_of(done)) }
-
-    pattern = sequence.pattern().into_bytes()
-    for last in 0..pattern.size {
-      invariant last == 0 or prefixes.has(pattern[..last])
-      invariant every other, _ in patterns { other.size == 0 or prefixes.has(other) }
-      invariant every prefix in prefixes {
-        prefix.size <= 1 or prefixes.has(prefix[..prefix.size - 1])
-      }
-
-      prefixes.add(pattern[..last + 1])
-    }
-
-    patterns[pattern] = sequence
-  }
-
-  Avoider { patterns, prefixes }
 }
 
 // Picks one of the spellings on offer for each sound of a syllable, so that it holds the fewest
@@ -208,82 +159,6 @@ fn Avoider.extended(self, take draft: Draft, letters: Str) -> Draft {
   draft
 }
 
-// Returns each occurrence of a misleading sequence in a syllable.
-pub fn Avoider.found_in(self, syllable: Str) -> List<Misleading> {
-  claim result == @found(syllable)
-
-  var tail = List<u8>()
-  @advance(edit tail, "{edge}{syllable}{edge}")
-}
-
-// Moves a tail past some letters, and returns the sequences that end among them.
-fn Avoider.advance(self, edit tail: List<u8>, letters: Str) -> List<Misleading> {
-  proved require @is_tail(tail)
-  claim tail == @tail_of(old tail + letters) and @is_tail(tail)
-  claim result == @ending_among(old tail, letters)
-
-  var found = List<Misleading>()
-  for at, byte in letters.bytes {
-    invariant tail == @tail_of(old tail + letters.bytes[..at])
-    invariant found == @ending_among(old tail, letters.bytes[..at])
-
-    spec read = old tail + letters.bytes[..at]
-    proof tail_is_enough(self, read, [byte])
-    proof tail_has_each_ending(self, read + [byte])
-    tail.push(byte)
-    while not tail.is_empty() and not @prefixes.has(tail) {
-      invariant @tail_of(tail) == @tail_of(read + [byte])
-      decreases tail.size
-
-      _ = tail.remove(0)
-    }
-
-    for start in 0..tail.size {
-      invariant found + @ending(tail[start..])
-        == @ending_among(old tail, letters.bytes[..at]) + @ending(tail)
-
-      if @patterns.get(tail[start..]) is some(sequence) { found.push(sequence) }
-    }
-  }
-
-  found
-}
-
-// The avoider looks for these sequences, and no others.
-pub spec fn Avoider.lists(self, sequences: [Misleading]) -> Bool {
-  (every sequence in sequences { @patterns.has(pattern_of(sequence)) })
-    and every pattern, sequence in @patterns {
-      sequences.has(sequence) and pattern == pattern_of(sequence)
-    }
-}
-
-spec fn pattern_of(sequence: Misleading) -> [u8] {
-  (if sequence.anchor is :start | :whole { "-" } else { "" })
-    + sequence.letters
-    + (if sequence.anchor is :end | :whole { "-" } else { "" })
-}
-
-// Each occurrence of a listed sequence in a syllable.
-pub spec fn Avoider.found(self, syllable: [u8]) -> [Misleading] {
-  @ending_among([], "-" + syllable + "-")
-}
-
-// The occurrences that end in these letters, given what comes before them.
-spec fn Avoider.ending_among(self, before: [u8], letters: [u8]) -> [Misleading] {
-  if letters.size == 0 { return [] }
-  @ending_among(before, letters[..letters.size - 1]) + @ending(before + letters)
-}
-
-// The sequences that a text ends with.
-spec fn Avoider.ending(self, text: [u8]) -> [Misleading] {
-  if text.size == 0 { return [] }
-  if @patterns.get(text) is some(sequence) {
-    [sequence] + @ending(text[1..])
-  } else {
-    @ending(text[1..])
-  }
-}
-
 pub spec fn is_choice(chosen: [Text], offers: [Offer]) -> Bool {
   chosen.size == offers.size and every at, letters in chosen { offers[at].spellings.has(letters) }
 }
@@ -317,3 +192,58 @@ spec fn departure(letters: Text, house: Text?) -> Int {
 }
 
 pub spec fn joined(spellings: [Text]) -> [u8] { spellings.flat_map(letters => letters.bytes) }
+
+// Whether next is the draft with these letters added.
+spec fn Avoider.continues(self, next: Draft, draft: Draft, letters: [u8]) -> Bool {
+  next.tail == @tail_of(draft.tail + letters)
+    and next.faults == draft.faults + @ending_among(draft.tail, letters).size
+}
+
+spec fn Avoider.comes_from(self, next: Draft, drafts: [Draft], offer: Offer) -> Bool {
+  next.previous < drafts.size
+    and next.choice < offer.spellings.size
+    and @continues(next, drafts[next.previous], offer.spellings[next.choice])
+    and next.departures
+      == drafts[next.previous].departures + departure(offer.spellings[next.choice], offer.house)
+}
+
+// Whether the first way has fewer faults than the other, or as many and no more departures.
+spec fn is_no_worse(faults: Int, departed: Int, other_faults: Int, other_departed: Int) -> Bool {
+  faults < other_faults or (faults == other_faults and departed <= other_departed)
+}
+
+// Whether the rival would fare at least as well as the draft with these letters added.
+spec fn Avoider.is_as_good(self, rival: Draft, draft: Draft, letters: Text, house: Text?) -> Bool {
+  rival.tail == @tail_of(draft.tail + letters)
+    and is_no_worse(
+      rival.faults,
+      rival.departures,
+      draft.faults + @ending_among(draft.tail, letters).size,
+      draft.departures + departure(letters, house),
+    )
+}
+
+spec fn Avoider.is_matched(
+  self,
+  best: Map<List<u8>, Draft>,
+  draft: Draft,
+  letters: Text,
+  house: Text?,
+) -> Bool {
+  best.get(@tail_of(draft.tail + letters)) is some(rival)
+    and @is_as_good(rival, draft, letters, house)
+}
+
+// Each next draft is one way to go on, and every way to go on has one that's as good.
+spec fn Avoider.is_next_step(self, next: [Draft], drafts: [Draft], offer: Offer) -> Bool {
+  (every kept in next { @comes_from(kept, drafts, offer) }) and every draft in drafts {
+    every letters in offer.spellings {
+      any rival in next { @is_as_good(rival, draft, letters, offer.house) }
+    }
+  }
+}
+
+// The faults of the syllable that a draft becomes, if the rest of its sounds have these spellings.
+spec fn Avoider.total(self, draft: Draft, rest: [Text]) -> Int {
+  draft.faults + @ending_among(draft.tail, joined(rest) + "-").size
+}

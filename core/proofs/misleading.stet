@@ -2,70 +2,6 @@
 
 part of misleading
 
-// The longest end of a text that is the start of a pattern.
-spec fn Avoider.tail_of(self, text: [u8]) -> [u8] {
-  claim @is_tail(result)
-
-  if @is_tail(text) { text } else { @tail_of(text[1..]) }
-}
-
-spec fn Avoider.is_tail(self, text: [u8]) -> Bool { text.size == 0 or @prefixes.has(text) }
-
-// Whether next is the draft with these letters added.
-spec fn Avoider.continues(self, next: Draft, draft: Draft, letters: [u8]) -> Bool {
-  next.tail == @tail_of(draft.tail + letters)
-    and next.faults == draft.faults + @ending_among(draft.tail, letters).size
-}
-
-spec fn Avoider.comes_from(self, next: Draft, drafts: [Draft], offer: Offer) -> Bool {
-  next.previous < drafts.size
-    and next.choice < offer.spellings.size
-    and @continues(next, drafts[next.previous], offer.spellings[next.choice])
-    and next.departures
-      == drafts[next.previous].departures + departure(offer.spellings[next.choice], offer.house)
-}
-
-// Whether the first way has fewer faults than the other, or as many and no more departures.
-spec fn is_no_worse(faults: Int, departed: Int, other_faults: Int, other_departed: Int) -> Bool {
-  faults < other_faults or (faults == other_faults and departed <= other_departed)
-}
-
-// Whether the rival would fare at least as well as the draft with these letters added.
-spec fn Avoider.is_as_good(self, rival: Draft, draft: Draft, letters: Text, house: Text?) -> Bool {
-  rival.tail == @tail_of(draft.tail + letters)
-    and is_no_worse(
-      rival.faults,
-      rival.departures,
-      draft.faults + @ending_among(draft.tail, letters).size,
-      draft.departures + departure(letters, house),
-    )
-}
-
-spec fn Avoider.is_matched(
-  self,
-  best: Map<List<u8>, Draft>,
-  draft: Draft,
-  letters: Text,
-  house: Text?,
-) -> Bool {
-  best.get(@tail_of(draft.tail + letters)) is some(rival)
-    and @is_as_good(rival, draft, letters, house)
-}
-
-// Each next draft is one way to go on, and every way to go on has one that's as good.
-spec fn Avoider.is_next_step(self, next: [Draft], drafts: [Draft], offer: Offer) -> Bool {
-  (every kept in next { @comes_from(kept, drafts, offer) }) and every draft in drafts {
-    every letters in offer.spellings {
-      any rival in next { @is_as_good(rival, draft, letters, offer.house) }
-    }
-  }
-}
-
-// The faults of the syllable that a draft becomes, if the rest of its sounds have these spellings.
-spec fn Avoider.total(self, draft: Draft, rest: [Text]) -> Int {
-  draft.faults + @ending_among(draft.tail, joined(rest) + "-").size
-}
-
 proof fn tail_has_each_ending(avoider: Avoider, text: [u8]) {
   claim avoider.ending(avoider.tail_of(text)) == avoider.ending(text)
 }
