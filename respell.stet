@@ -80,7 +80,7 @@ pub fn Respeller.respell(self, text: Str) -> Respelling fails TranscriptionError
 
   // The two exceptions are counts, of bytes and of misleading sequences, which would have to pass
   // 2^56.
-  claim never panics except [transcription.offset_after, misleading.Avoider.extended]
+  claim never panics except [transcription.offset_after, misleading.faults_after]
 
   // Each word is the respelling of the one that was written in its place, with its pairs joined.
   claim if succeeds {
@@ -237,7 +237,7 @@ fn key_for(sounds: [SpelledSound]) -> List<SpelledSound> {
 fn Respeller.spell_word(self, word: [Phone]) -> List<Syllable> {
   proved require word.any(phone => phone.kind != :consonant)
   proved require every phone in word { @inventory.has_sound(phone.sound, phone.kind) }
-  claim never panics except [misleading.Avoider.extended]
+  claim never panics except [misleading.faults_after]
   claim @respells(result, word)
   claim @is_well_divided(result)
 
@@ -267,7 +267,7 @@ fn Respeller.spell_word(self, word: [Phone]) -> List<Syllable> {
 fn Respeller.spell_syllable(self, word: [Phone], span: Span) -> Syllable {
   proved require syllables.has_one_nucleus(word, span)
   proved require every phone in word { @inventory.has_sound(phone.sound, phone.kind) }
-  claim never panics except [misleading.Avoider.extended]
+  claim never panics except [misleading.faults_after]
   claim @fills(result, word, span)
   claim @is_well_spelled(result, word[span.start..span.end], span.start == 0, span.end == word.size)
 

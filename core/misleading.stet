@@ -29,7 +29,7 @@ type Draft {
 // spelling.
 pub fn Avoider.choose(self, offers: [Offer]) -> List<Text> {
   require offers.all(offer => not offer.spellings.is_empty())
-  claim never panics except [Avoider.extended]
+  claim never panics except [faults_after]
   claim is_choice(result, offers)
   claim every other: List<Text> {
     if is_choice(other, offers) { @found(joined(result)).size <= @found(joined(other)).size }
@@ -108,37 +108,18 @@ pub fn Avoider.choose(self, offers: [Offer]) -> List<Text> {
 
 // Spells one more sound, and keeps the best draft for each tail, in order of preference.
 fn Avoider.next_drafts(self, drafts: [Draft], offer: Offer) -> List<Draft> {
-  proved require every draft in drafts { @is_tail(draft.tail) and draft.departures < 1 << 56 }
+  proved require every draft in drafts { @can_extend(draft) }
   claim @is_next_step(result, drafts, offer)
   claim every draft in result { @is_tail(draft.tail) }
 
   var best = Map<List<u8>, Draft>()
   for previous, draft in drafts {
-    invariant every tail, kept in best {
-      tail == kept.tail and @is_tail(tail) and @comes_from(kept, drafts, offer)
-    }
-
-    invariant every i in 0..previous {
-      every j in 0..offer.spellings.size {
-        @is_matched(best, drafts[i], offer.spellings[j], offer.house)
-      }
-    }
+    invariant @is_best_so_far(best, drafts, offer, previous, 0)
 
     for choice, letters in offer.spellings {
-      invariant every tail, kept in best {
-        tail == kept.tail and @is_tail(tail) and @comes_from(kept, drafts, offer)
-      }
+      invariant @is_best_so_far(best, drafts, offer, previous, choice)
 
-      invariant every i in 0..previous {
-        every j in 0..offer.spellings.size {
-          @is_matched(best, drafts[i], offer.spellings[j], offer.house)
-        }
-      }
-
-      invariant every j in 0..choice { @is_matched(best, draft, offer.spellings[j], offer.house) }
-
-      var next = Draft { ..@extended(copy draft, letters), choice, previous }
-      if offer.house is some(house) and letters != house { next.departures += 1 }
+      next = Draft { ..@extended(copy draft, letters, offer.house), choice, previous }
       if best.get(next.tail) is some(rival) and rival.cost() <= next.cost() { continue }
       best[next.tail] = next
     }
@@ -147,17 +128,21 @@ fn Avoider.next_drafts(self, drafts: [Draft], offer: Offer) -> List<Draft> {
   best.values().sorted_by(draft => (draft.previous, draft.choice))
 }
 
-// Faults come first, so a house spelling gives way to avoid a sequence, and for nothing else.
-fn Draft.cost(self) -> (Size, Size) { (@faults, @departures) }
+// Adds an edge, or the letters of a sound with this house spelling, and counts what they cost.
+fn Avoider.extended(self, take draft: Draft, letters: Str, house: Text? = none) -> Draft {
+  proved require @can_extend(draft)
+  claim @continues(result, old draft, letters, house) and @is_tail(result.tail)
 
-fn Avoider.extended(self, take draft: Draft, letters: Str) -> Draft {
-  proved require @is_tail(draft.tail)
-  claim @continues(result, old draft, letters) and @is_tail(result.tail)
-  claim result.departures == old draft.departures
-
-  draft.faults += @advance(edit draft.tail, letters).size
+  draft.faults = faults_after(draft.faults, @advance(edit draft.tail, letters))
+  if house is some(own) and letters != own { draft.departures += 1 }
   draft
 }
+
+// This would overflow past 2^56 sequences in one syllable, which the claims make an exception for.
+fn faults_after(faults: Size, found: [Misleading]) -> Size { faults + found.size }
+
+// Faults come first, so a house spelling gives way to avoid a sequence, and for nothing else.
+fn Draft.cost(self) -> (Size, Size) { (@faults, @departures) }
 
 pub spec fn is_choice(chosen: [Text], offers: [Offer]) -> Bool {
   chosen.size == offers.size and every at, letters in chosen { offers[at].spellings.has(letters) }
@@ -187,24 +172,28 @@ pub spec fn departures(chosen: [Text], house: [Text?]) -> Int {
   departure(chosen[0], house[0]) + departures(chosen[1..], house[1..])
 }
 
-spec fn departure(letters: Text, house: Text?) -> Int {
-  if house is none or house == letters { 0 } else { 1 }
+spec fn departure(letters: [u8], house: Text?) -> Int {
+  if house is some(own) and own != letters { 1 } else { 0 }
 }
 
 pub spec fn joined(spellings: [Text]) -> [u8] { spellings.flat_map(letters => letters.bytes) }
 
+// Its count of departures has room for one more. A draft has at most one for each sound.
+spec fn Avoider.can_extend(self, draft: Draft) -> Bool {
+  @is_tail(draft.tail) and draft.departures < Size.largest()
+}
+
 // Whether next is the draft with these letters added.
-spec fn Avoider.continues(self, next: Draft, draft: Draft, letters: [u8]) -> Bool {
+spec fn Avoider.continues(self, next: Draft, draft: Draft, letters: [u8], house: Text?) -> Bool {
   next.tail == @tail_of(draft.tail + letters)
     and next.faults == draft.faults + @ending_among(draft.tail, letters).size
+    and next.departures == draft.departures + departure(letters, house)
 }
 
 spec fn Avoider.comes_from(self, next: Draft, drafts: [Draft], offer: Offer) -> Bool {
   next.previous < drafts.size
     and next.choice < offer.spellings.size
-    and @continues(next, drafts[next.previous], offer.spellings[next.choice])
-    and next.departures
-      == drafts[next.previous].departures + departure(offer.spellings[next.choice], offer.house)
+    and @continues(next, drafts[next.previous], offer.spellings[next.choice], offer.house)
 }
 
 // Whether the first way has fewer faults than the other, or as many and no more departures.
@@ -221,6 +210,28 @@ spec fn Avoider.is_as_good(self, rival: Draft, draft: Draft, letters: Text, hous
       draft.faults + @ending_among(draft.tail, letters).size,
       draft.departures + departure(letters, house),
     )
+}
+
+// Each draft that's kept is one way to go on, and every way that has been tried has one that's as
+// good. Those are all the ways from the drafts before `previous`, and its own before `choice`.
+spec fn Avoider.is_best_so_far(
+  self,
+  best: Map<List<u8>, Draft>,
+  drafts: [Draft],
+  offer: Offer,
+  previous: Int,
+  choice: Int,
+) -> Bool {
+  (every tail, kept in best {
+    tail == kept.tail and @is_tail(tail) and @comes_from(kept, drafts, offer)
+  })
+    and every i, draft in drafts {
+      every j, letters in offer.spellings {
+        if i < previous or (i == previous and j < choice) {
+          @is_matched(best, draft, letters, offer.house)
+        }
+      }
+    }
 }
 
 spec fn Avoider.is_matched(
