@@ -43,67 +43,26 @@ pub fn Avoider.choose(self, offers: [Offer]) -> List<Text> {
 
   claim if have_house_spellings(offers) { @departs_only_to_avoid(result, house_of(offers)) }
 
-  var drafts: List<List<Draft>> = [[@extended(Draft { tail: [], faults: 0 }, edge)]]
-  spec first = drafts[0][0]
-  for at, offer in offers {
-    invariant drafts[at].size > 0
-    invariant every i in 0..at { @is_next_step(drafts[i + 1], drafts[i], offers[i]) }
-    invariant every i in 0..at + 1 {
-      every draft in drafts[i] { @is_tail(draft.tail) }
-    }
+  drafts = @drafts_for(offers)
+  best = @cheapest(drafts[offers.size])
+  chosen = @traced_back(drafts, best, offers)
+  proof cheapest_draft_is_best_choice(self, drafts, offers, best, chosen)
+  chosen
+}
 
-    invariant every draft in drafts[at] { draft.departures <= at }
+// Spells one sound at a time. Item n of the result has the drafts that are kept for n sounds.
+fn Avoider.drafts_for(self, offers: [Offer]) -> List<List<Draft>> {
+  proved require every offer in offers { offer.spellings.size > 0 }
+  claim @are_drafts_for(result, offers)
+
+  var drafts: List<List<Draft>> = [[@extended(Draft { tail: [], faults: 0 }, edge)]]
+  for at, offer in offers {
+    invariant @are_drafts_for(drafts, offers[..at])
 
     drafts.push(@next_drafts(drafts[at], offer))
   }
 
-  var best = drafts[offers.size].find_min_by(draft => @extended(draft, edge).cost())
-    else panic("each sound has a spelling, so a draft is left")
-  spec house = house_of(offers)
-  spec fewest = @total(drafts[offers.size][best], [])
-  spec departed = drafts[offers.size][best].departures
-  prove every draft in drafts[offers.size] {
-    is_no_worse(fewest, departed, @total(draft, []), draft.departures)
-  }
-
-  var chosen: List<Text> = List.filled(offers.size, "")
-  for at in reverse 0..offers.size {
-    invariant @total(drafts[at][best], chosen[at..]) == fewest
-    invariant drafts[at][best].departures + departures(chosen[at..], house[at..]) == departed
-
-    draft = drafts[at + 1][best]
-    prove @comes_from(draft, drafts[at], offers[at])
-    chosen[at] = offers[at].spellings[draft.choice]
-    best = draft.previous
-    proof step_keeps_total(self, drafts[at][best], draft, chosen[at..])
-  }
-
-  proof first_draft_counts_all(self, first, chosen)
-  prove every other: List<Text> {
-    if is_choice(other, offers) {
-      is_no_worse(fewest, departed, @found(joined(other)).size, departures(other, house))
-    }
-  } by {
-    no_choice_is_better(self, drafts, offers, other, 0, 0, fewest, departed)
-    first_draft_counts_all(self, first, other)
-  }
-
-  // This cites the lemmas again. Using the step above takes a search that fails in an importer.
-  prove every at, letters in chosen {
-    if have_house_spellings(offers) and house[at] is some(own) and letters != own {
-      fewest < @found(joined(chosen[..at] + [own] + chosen[at + 1..])).size
-    }
-  } by {
-    if have_house_spellings(offers) and house[at] is some(own) {
-      restored = chosen[..at] + [own] + chosen[at + 1..]
-      putting_back_is_a_choice(chosen, offers, at, own)
-      no_choice_is_better(self, drafts, offers, restored, 0, 0, fewest, departed)
-      first_draft_counts_all(self, first, restored)
-      putting_back_departs_less(chosen, house, at, own)
-    }
-  }
-
-  chosen
+  drafts
 }
 
 // Spells one more sound, and keeps the best draft for each tail, in order of preference.
@@ -126,6 +85,39 @@ fn Avoider.next_drafts(self, drafts: [Draft], offer: Offer) -> List<Draft> {
   }
 
   best.values().sorted_by(draft => (draft.previous, draft.choice))
+}
+
+// Returns which of these drafts costs least once its syllable has ended.
+fn Avoider.cheapest(self, drafts: [Draft]) -> Size {
+  proved require drafts.size > 0 and every draft in drafts { @can_extend(draft) }
+  claim @is_cheapest(result, drafts)
+
+  drafts.find_min_by(draft => @extended(draft, edge).cost()) else panic("there is a draft")
+}
+
+// Returns the spellings of one of the last drafts, by following it back to the first.
+fn Avoider.traced_back(self, drafts: [List<Draft>], last: Size, offers: [Offer]) -> List<Text> {
+  proved require @are_drafts_for(drafts, offers) and last < drafts[offers.size].size
+  claim is_choice(result, offers)
+  claim @costs_the_same(drafts[0][0], result, house_of(offers), drafts[offers.size][last])
+
+  var chosen: List<Text> = List.filled(offers.size, ""), index = last
+  for at in reverse 0..offers.size {
+    invariant @costs_the_same(
+      drafts[at][index],
+      chosen[at..],
+      house_of(offers)[at..],
+      drafts[offers.size][last],
+    )
+
+    draft = drafts[at + 1][index]
+    prove @comes_from(draft, drafts[at], offers[at])
+    chosen[at] = offers[at].spellings[draft.choice]
+    index = draft.previous
+    proof step_keeps_total(self, drafts[at][index], draft, chosen[at..])
+  }
+
+  chosen
 }
 
 // Adds an edge, or the letters of a sound with this house spelling, and counts what they cost.
@@ -254,7 +246,37 @@ spec fn Avoider.is_next_step(self, next: [Draft], drafts: [Draft], offer: Offer)
   }
 }
 
+// The one draft for no sounds has just the syllable's edge, and each later list is the next step.
+spec fn Avoider.are_drafts_for(self, drafts: [List<Draft>], offers: [Offer]) -> Bool {
+  drafts.size == offers.size + 1
+    and drafts[0].size == 1
+    and @continues(drafts[0][0], Draft { tail: [], faults: 0 }, "-", none)
+    and (every at, offer in offers { @is_next_step(drafts[at + 1], drafts[at], offer) })
+    and drafts[offers.size].size > 0
+    and every draft in drafts[offers.size] {
+      @is_tail(draft.tail) and draft.departures <= offers.size
+    }
+}
+
 // The faults of the syllable that a draft becomes, if the rest of its sounds have these spellings.
 spec fn Avoider.total(self, draft: Draft, rest: [Text]) -> Int {
   draft.faults + @ending_among(draft.tail, joined(rest) + "-").size
+}
+
+spec fn Avoider.is_cheapest(self, index: Int, drafts: [Draft]) -> Bool {
+  drafts.get(index) is some(best) and every draft in drafts {
+    is_no_worse(@total(best, []), best.departures, @total(draft, []), draft.departures)
+  }
+}
+
+// With these spellings for the rest of its sounds, the draft ends up costing what the last does.
+spec fn Avoider.costs_the_same(
+  self,
+  draft: Draft,
+  rest: [Text],
+  house: [Text?],
+  last: Draft,
+) -> Bool {
+  @total(draft, rest) == @total(last, [])
+    and draft.departures + departures(rest, house) == last.departures
 }

@@ -111,3 +111,49 @@ proof fn putting_back_departs_less(chosen: [Text], house: [Text?], at: Int, own:
     putting_back_departs_less(chosen[1..], house[1..], at - 1, own)
   }
 }
+
+// The claims of `choose` follow from those of its three steps.
+proof fn cheapest_draft_is_best_choice(
+  avoider: Avoider,
+  drafts: [List<Draft>],
+  offers: [Offer],
+  best: Int,
+  chosen: [Text],
+) {
+  spec house = house_of(offers)
+  spec fewest = avoider.found(joined(chosen)).size
+  spec departed = departures(chosen, house)
+
+  require avoider.are_drafts_for(drafts, offers), avoider.is_cheapest(best, drafts[offers.size])
+  require is_choice(chosen, offers),
+    avoider.costs_the_same(drafts[0][0], chosen, house, drafts[offers.size][best])
+
+  claim every other: List<Text> {
+    if is_choice(other, offers) {
+      is_no_worse(fewest, departed, avoider.found(joined(other)).size, departures(other, house))
+    }
+  } by {
+    first_draft_counts_all(avoider, drafts[0][0], chosen)
+    no_choice_is_better(avoider, drafts, offers, other, 0, 0, fewest, departed)
+    first_draft_counts_all(avoider, drafts[0][0], other)
+  }
+
+  claim if have_house_spellings(offers) { avoider.departs_only_to_avoid(chosen, house) }
+
+  first_draft_counts_all(avoider, drafts[0][0], chosen)
+
+  // This cites the lemmas again. Using the first claim takes a search that fails in an importer.
+  prove every at, letters in chosen {
+    if have_house_spellings(offers) and house[at] is some(own) and letters != own {
+      fewest < avoider.found(joined(chosen[..at] + [own] + chosen[at + 1..])).size
+    }
+  } by {
+    if have_house_spellings(offers) and house[at] is some(own) {
+      restored = chosen[..at] + [own] + chosen[at + 1..]
+      putting_back_is_a_choice(chosen, offers, at, own)
+      no_choice_is_better(avoider, drafts, offers, restored, 0, 0, fewest, departed)
+      first_draft_counts_all(avoider, drafts[0][0], restored)
+      putting_back_departs_less(chosen, house, at, own)
+    }
+  }
+}
