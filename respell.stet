@@ -207,18 +207,18 @@ fn without_repeats(take readings: List<Respelling>) -> List<Respelling> {
 pub fn combined_key(respellings: [Respelling]) -> List<SpelledSound> {
   // It has every line of every key once, and nothing else.
   claim every respelling in respellings {
-    every entry in respelling.key { result.has(entry) }
+    every line in respelling.key { result.has(line) }
   }
 
-  claim every entry in result { respellings.any(respelling => respelling.key.has(entry)) }
-  claim result.all_distinct(entry => entry)
+  claim every line in result { respellings.any(respelling => respelling.key.has(line)) }
+  claim result.all_distinct(line => line)
 
   // Sounds that share a spelling are in order of their symbols.
   claim every at in 1..result.size { is_in_key_order(result[at - 1], result[at]) }
 
-  var entries = Set<SpelledSound>()
-  for respelling in respellings { entries.extend(respelling.key) }
-  entries.keys().sorted_by(entry => (entry.letters[..], entry.symbol[..]))
+  var lines = Set<SpelledSound>()
+  for respelling in respellings { lines.extend(respelling.key) }
+  lines.keys().sorted_by(line => (line.letters[..], line.symbol[..]))
 }
 
 fn sounds_in(words: [List<Syllable>]) -> List<SpelledSound> {

@@ -104,12 +104,12 @@ test "two sounds with the same spelling get a line each" {
 }
 
 test "a sound has one line, whichever of its symbols was written" {
-  expect respelled("gə ɡə").key.map(entry => entry.symbol) == ["ɡ", "ə"]
+  expect respelled("gə ɡə").key.map(line => line.symbol) == ["ɡ", "ə"]
 }
 
 test "a combined key covers several respellings, sorted by spelling" {
   key = combined_key([respelled("ˈgɛt"), respelled("ˈɛɡ")])
-  expect key.map(entry => entry.letters) == ["e", "g", "gh", "t"]
+  expect key.map(line => line.letters) == ["e", "g", "gh", "t"]
   expect combined_key([]).is_empty()
 }
 

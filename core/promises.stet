@@ -186,7 +186,7 @@ spec fn text_of(words: [List<Syllable>]) -> [u8] {
 // The key has each of these sounds once, in order of first use, and nothing else.
 spec fn is_key_for(key: [SpelledSound], sounds: [SpelledSound]) -> Bool {
   (every sound in sounds { key.has(sound) })
-    and (every entry in key { sounds.has(entry) })
+    and (every line in key { sounds.has(line) })
     and every at in 1..key.size {
       (sounds.find(key[at - 1]) else 0) < (sounds.find(key[at]) else 0)
     }

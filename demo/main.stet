@@ -13,10 +13,10 @@ const directory: List<(Text, Text)> = [
 fn main() -> u8 {
   respeller = Respeller(respell.english())
   given = Env.args().map(argument => ("{argument}", "{argument}"))
-  entries = if given.is_empty() { directory } else { given }
+  rows = if given.is_empty() { directory } else { given }
 
   var respellings = List<Respelling>()
-  for (name, transcription) in entries {
+  for (name, transcription) in rows {
     respelling = respeller.respell(transcription) catch error {
       Log.line("{error}")
       continue
@@ -27,6 +27,6 @@ fn main() -> u8 {
   }
 
   if not respellings.is_empty() { Console.print("\nKey") }
-  for entry in respell.combined_key(respellings) { Console.print("  {entry}") }
-  if respellings.size == entries.size { 0 } else { 1 }
+  for line in respell.combined_key(respellings) { Console.print("  {line}") }
+  if respellings.size == rows.size { 0 } else { 1 }
 }

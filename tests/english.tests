@@ -168,7 +168,7 @@ test "each sound is spelled and explained, by each of its symbols" {
     for symbol in symbols.words() {
       respelling = respeller.respell(word.replace("_", symbol))
       expect respelling.text == expected
-      expect respelling.key.any(entry => "{entry}" == key_line and entry.kind == kind)
+      expect respelling.key.any(line => "{line}" == key_line and line.kind == kind)
     }
   }
 

@@ -67,7 +67,7 @@ test "f, th and n are doubled in just the syllables that need it" {
     for vowel in scheme.sounds.filter(sound => sound.kind != :consonant) {
       for coda in ["f", "θ", "n", "ft", "θs", "nd", "nt", "ns", "nz"] {
         respelling = respeller.respell("{onset}{vowel.symbols[0]}{coda}")
-        if respelling.key.any(entry => entry.letters is "ff" | "tth" | "nn") {
+        if respelling.key.any(line => line.letters is "ff" | "tth" | "nn") {
           found.push(respelling.text)
         }
       }
