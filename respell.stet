@@ -92,7 +92,10 @@ pub fn Respeller.respell(self, text: Str) -> Respelling fails TranscriptionError
   // Taken together, the words have every sound that was written, once and in order. A pair
   // that's joined counts as both of its sounds.
   claim if succeeds {
-    @has_each_sound(result.words.flat_map(word => sounds_of(word)), transcription.sounds_in(tokens))
+    @has_each_sound(
+      result.words.flat_map(word => sounds_of(word)),
+      transcription.indexes_in(tokens),
+    )
   }
 
   // Whatever marks were written, no syllable is one that a reader would stumble on.
@@ -284,7 +287,7 @@ fn Respeller.spell_syllable(self, word: [Phone], span: Span) -> Syllable {
   spec is_last = span.end == word.size
   prove @fills(syllable, word, span)
   prove syllable.sounds.map(sound => sound.letters) == chosen
-  prove chosen.join("") == misleading.joined(chosen) by { join_is_joined(chosen) }
+  prove chosen.join("") == misleading.letters_of(chosen) by { join_gives_letters(chosen) }
   prove every at in 0..own.size {
     place_of(syllable, at, is_first, is_last) == positions.place_in(word, span, span.start + at)
   }

@@ -38,7 +38,7 @@ pub data Variant { offset: Size, full: Text, short: Text? }
 type Piece { text: Text, key: Text, offset: Size }
 
 // A variant that hasn't been written out yet.
-type Draft { offset: Size, pieces: List<Piece> }
+type RawVariant { offset: Size, pieces: List<Piece> }
 
 // What one pair of parentheses holds, or a stretch of a variant that's outside them.
 type Part { text: Text, is_optional: Bool }
@@ -46,9 +46,9 @@ type Part { text: Text, is_optional: Bool }
 pub fn variants_of(entry: Str, inventory: Inventory) -> List<Variant> {
   symbols = inventory.symbols
   written = pieces_of(entry)
-  drafts = drafts_of(with_stand_ins(written, inventory), entry.size, symbols)
+  variants = split_variants(with_stand_ins(written, inventory), entry.size, symbols)
 
-  unknown = Set.of(drafts.flat_map(draft => unknown_offsets(draft, symbols)))
+  unknown = Set.of(variants.flat_map(variant => unknown_offsets(variant, symbols)))
   if not unknown.is_empty() {
     found = written.filter(piece => unknown.has(piece.offset))
     fail EntryError.unknown_symbols(found.map(piece => UnknownSymbol {
@@ -57,19 +57,19 @@ pub fn variants_of(entry: Str, inventory: Inventory) -> List<Variant> {
     }))
   }
 
-  drafts.map(draft => written_out(draft, inventory))
+  variants.map(variant => written_out(variant, inventory))
 }
 
-fn written_out(draft: Draft, inventory: Inventory) -> Variant {
+fn written_out(variant: RawVariant, inventory: Inventory) -> Variant {
   // The full reading skips nothing but parentheses, so no symbol can hide in an optional part.
   claim if succeeds {
-    result.full == without_parentheses(draft.pieces, inventory.symbols)
+    result.full == without_parentheses(variant.pieces, inventory.symbols)
   }
 
-  parts = parts_of(draft.pieces, inventory.symbols)
+  parts = parts_of(variant.pieces, inventory.symbols)
   full = parts.map(part => part.text).join("")
   proof join_has_each_part(parts)
-  Variant { offset: draft.offset, full, short: short_reading(parts, full, inventory) }
+  Variant { offset: variant.offset, full, short: short_reading(parts, full, inventory) }
 }
 
 fn pieces_of(text: Str) -> List<Piece> {
@@ -109,32 +109,32 @@ fn with_stand_ins(written: [Piece], inventory: Inventory) -> List<Piece> {
 }
 
 // Splits an entry of this many bytes at its separators.
-fn drafts_of(pieces: [Piece], size: Size, symbols: Symbols) -> List<Draft> {
-  var drafts = List<Draft>(), start: Size = 0
+fn split_variants(pieces: [Piece], size: Size, symbols: Symbols) -> List<RawVariant> {
+  var variants = List<RawVariant>(), start: Size = 0
   for at, piece in pieces {
     if is_separator(pieces, at, symbols) {
-      drafts.push(Draft(pieces[start..at], piece.offset))
+      variants.push(RawVariant(pieces[start..at], piece.offset))
       start = at + 1
     }
   }
 
-  drafts.push(Draft(pieces[start..], size))
+  variants.push(RawVariant(pieces[start..], size))
 
   // Brackets around the whole entry go around each variant, and are left for respelling to drop.
-  last = drafts.size - 1
+  last = variants.size - 1
   if brackets_of(pieces, symbols) is some((opening, closing))
-      and brackets_of(drafts[0].pieces, symbols) is none
-      and brackets_of(drafts[last].pieces, symbols) is none {
-    for edit draft in drafts[1..] { draft.pieces.insert(0, pieces[opening]) }
-    for edit draft in drafts[..last] { draft.pieces.push(pieces[closing]) }
+      and brackets_of(variants[0].pieces, symbols) is none
+      and brackets_of(variants[last].pieces, symbols) is none {
+    for edit variant in variants[1..] { variant.pieces.insert(0, pieces[opening]) }
+    for edit variant in variants[..last] { variant.pieces.push(pieces[closing]) }
   }
 
-  drafts
+  variants
 }
 
 // A variant that's only spaces is placed at its end.
-fn Draft.new(pieces: [Piece], end: Size) -> Draft {
-  Draft { offset: pieces.first_where(piece => piece.key != " ")?.offset else end, pieces }
+fn RawVariant.new(pieces: [Piece], end: Size) -> RawVariant {
+  RawVariant { offset: pieces.first_where(piece => piece.key != " ")?.offset else end, pieces }
 }
 
 fn is_separator(pieces: [Piece], at: Size, symbols: Symbols) -> Bool {
@@ -151,8 +151,8 @@ fn brackets_of(pieces: [Piece], symbols: Symbols) -> (Size, Size)? {
 
 // Returns the offset in the entry of whatever is an unknown symbol in a variant's full reading,
 // whether or not its parentheses match.
-fn unknown_offsets(draft: Draft, symbols: Symbols) -> List<Size> {
-  reading = draft.pieces.filter(piece => not is_parenthesis(piece, symbols))
+fn unknown_offsets(variant: RawVariant, symbols: Symbols) -> List<Size> {
+  reading = variant.pieces.filter(piece => not is_parenthesis(piece, symbols))
   origins = reading.flat_map(piece => List.filled(piece.text.size, piece.offset))
   tokens_by_bytes(text_of(reading), symbols)
     .filter(token => token.meaning is none)

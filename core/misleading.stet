@@ -32,11 +32,14 @@ pub fn Avoider.choose(self, offers: [Offer]) -> List<Text> {
   claim never panics except [faults_after]
   claim is_choice(result, offers)
   claim every other: List<Text> {
-    if is_choice(other, offers) { @found(joined(result)).size <= @found(joined(other)).size }
+    if is_choice(other, offers) {
+      @found(letters_of(result)).size <= @found(letters_of(other)).size
+    }
   }
 
   claim every other: List<Text> {
-    if is_choice(other, offers) and @found(joined(result)).size == @found(joined(other)).size {
+    if is_choice(other, offers)
+        and @found(letters_of(result)).size == @found(letters_of(other)).size {
       departures(result, house_of(offers)) <= departures(other, house_of(offers))
     }
   }
@@ -151,7 +154,8 @@ spec fn have_house_spellings(offers: [Offer]) -> Bool {
 pub spec fn Avoider.departs_only_to_avoid(self, chosen: [Text], house: [Text?]) -> Bool {
   every at, letters in chosen {
     if house.get(at) is some(some(own)) and letters != own {
-      @found(joined(chosen)).size < @found(joined(chosen[..at] + [own] + chosen[at + 1..])).size
+      @found(letters_of(chosen)).size
+        < @found(letters_of(chosen[..at] + [own] + chosen[at + 1..])).size
     }
   }
 }
@@ -168,7 +172,7 @@ spec fn departure(letters: [u8], house: Text?) -> Int {
   if house is some(own) and own != letters { 1 } else { 0 }
 }
 
-pub spec fn joined(spellings: [Text]) -> [u8] { spellings.flat_map(letters => letters.bytes) }
+pub spec fn letters_of(spellings: [Text]) -> [u8] { spellings.flat_map(letters => letters.bytes) }
 
 // Its count of departures has room for one more. A draft has at most one for each sound.
 spec fn Avoider.can_extend(self, draft: Draft) -> Bool {
@@ -260,7 +264,7 @@ spec fn Avoider.are_drafts_for(self, drafts: [List<Draft>], offers: [Offer]) -> 
 
 // The faults of the syllable that a draft becomes, if the rest of its sounds have these spellings.
 spec fn Avoider.total(self, draft: Draft, rest: [Text]) -> Int {
-  draft.faults + @ending_among(draft.tail, joined(rest) + "-").size
+  draft.faults + @ending_among(draft.tail, letters_of(rest) + "-").size
 }
 
 spec fn Avoider.is_cheapest(self, index: Int, drafts: [Draft]) -> Bool {

@@ -4,7 +4,7 @@
 // This can't be left to the search for symbols, since it depends on the rest of the word.
 
 import ./phones { Kind, Phone, Stress }
-import ./transcription { sounds_of }
+import ./transcription { indexes_of }
 
 // For the sounds of each pair, the sound and kind of the vowel that they may become. The second
 // sound is a vowel in a vowel pair, and a plain consonant in a coda pair.
@@ -16,7 +16,7 @@ pub fn Pairs.join(self, word: [Phone]) -> List<Phone> {
   claim result == @joined(word, 0)
 
   // Whatever is joined, no sound is lost, and nor is a break or a stress.
-  claim @accounts_for(sounds_of(result), sounds_of(word))
+  claim @accounts_for(indexes_of(result), indexes_of(word))
   claim marks_of(result) == marks_of(word)
 
   // What's returned can be spelled, if the word could.
@@ -29,7 +29,7 @@ pub fn Pairs.join(self, word: [Phone]) -> List<Phone> {
   var joined = List<Phone>(), at: Size = 0
   while at < word.size {
     invariant at <= word.size and joined + @joined(word, at) == @joined(word, 0)
-    invariant @accounts_for(sounds_of(joined), sounds_of(word[..at]))
+    invariant @accounts_for(indexes_of(joined), indexes_of(word[..at]))
     invariant marks_of(joined) == marks_of(word[..at])
     invariant every phone in joined { word.has(phone) or @makes(phone.sound, phone.kind) }
     invariant if @makes_only_vowels() and word[..at].any(phone => phone.kind != :consonant) {

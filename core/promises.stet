@@ -81,10 +81,10 @@ spec fn Respeller.is_well_spelled(
   chosen = syllable.sounds.map(sound => sound.letters)
   house = phones.map(phone => @house_spelling(phone))
   @may_spell(chosen, syllable, phones, is_first, is_last)
-    and syllable.misleading == avoider.found(misleading.joined(chosen))
+    and syllable.misleading == avoider.found(misleading.letters_of(chosen))
     and every other: List<Text> {
       if @may_spell(other, syllable, phones, is_first, is_last) {
-        count = avoider.found(misleading.joined(other)).size
+        count = avoider.found(misleading.letters_of(other)).size
         syllable.misleading.size < count
           or (syllable.misleading.size == count
             and misleading.departures(chosen, house) <= misleading.departures(other, house))

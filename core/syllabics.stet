@@ -2,7 +2,7 @@
 //
 // This works on symbols, before a word's marks are checked, or /ˈteɪ.bl/ would be refused first.
 
-import ./symbols { Token }
+import ./symbols { Token, stands_for_nucleus }
 
 // These all hold indexes of sounds. A form is the syllabic consonant that a plain one may be.
 pub data Syllabics {
@@ -22,7 +22,7 @@ pub fn Syllabics.mark(self, tokens: [Token]) -> List<Token> {
   // Whatever the rule, no sound is lost or moved, and no vowel loses the consonant right after it.
   claim every at, token in tokens {
     result[at] == token
-      or (@is_form_of(result[at], token) and at > 0 and not is_nucleus(tokens[at - 1]))
+      or (@is_form_of(result[at], token) and at > 0 and not stands_for_nucleus(tokens[at - 1]))
   }
 
   follows_nucleus = after_nuclei(tokens)
@@ -40,7 +40,7 @@ pub fn Syllabics.mark(self, tokens: [Token]) -> List<Token> {
     if follows_nucleus[at]
         and @form_of(tokens[at]) is some(form)
         and @is_loose(tokens[at], marked[at + 1..])
-        and @may_follow(tokens[..at]) {
+        and @allows_syllabic_after(tokens[..at]) {
       marked[at].meaning = :sound(form, :syllabic_consonant)
     }
   }
@@ -66,7 +66,7 @@ fn Syllabics.form_of(self, token: Token) -> Size? {
 }
 
 // Whether these end in a consonant that an unmarked syllabic one may follow, across any dot.
-fn Syllabics.may_follow(self, before: [Token]) -> Bool {
+fn Syllabics.allows_syllabic_after(self, before: [Token]) -> Bool {
   claim result == @ends_in_consonant(before)
 
   previous = before.find_last_where(token => token.meaning != :syllable_break) else return false
@@ -124,7 +124,7 @@ spec fn Syllabics.is_held_by(self, after: [Token]) -> Bool {
       and next.meaning is some(:sound(sound, :consonant))
       and @never_before.has(sound))
     or any at in 0..after.size {
-      is_nucleus(after[at]) and every i in 0..at { after[i].meaning is some(:stress(_)) }
+      stands_for_nucleus(after[at]) and every i in 0..at { after[i].meaning is some(:stress(_)) }
     }
 }
 
@@ -140,11 +140,7 @@ spec fn Syllabics.ends_in_consonant(self, before: [Token]) -> Bool {
 // There's a nucleus since the last stress mark or space.
 spec fn has_earlier_nucleus(before: [Token]) -> Bool {
   last = before.last() else return false
-  is_nucleus(last)
+  stands_for_nucleus(last)
     or (last.meaning is not some(:stress(_) | :word_break)
       and has_earlier_nucleus(before[..before.size - 1]))
-}
-
-spec fn is_nucleus(token: Token) -> Bool {
-  token.meaning is some(:sound(_, :vowel | :short_vowel | :syllabic_consonant))
 }

@@ -106,6 +106,10 @@ pub spec fn covers(tokens: [Token], size: Int) -> Bool {
     and every i in 1..tokens.size { tokens[i - 1].end == tokens[i].start }
 }
 
+pub spec fn stands_for_nucleus(token: Token) -> Bool {
+  token.meaning is some(:sound(_, :vowel | :short_vowel | :syllabic_consonant))
+}
+
 pub spec fn Symbols.has_read(self, keys: [Text], token: Token) -> Bool {
   token.start < token.end <= keys.size
     and token.meaning == @meanings.get(keys[token.start..token.end])

@@ -2,7 +2,7 @@
 
 import ./phones { Phone, Stress }
 import ./syllabics { Syllabics }
-import ./symbols { Meaning, Symbols, Token, covers, glyph_keys, glyphs }
+import ./symbols { Meaning, Symbols, Token, covers, glyph_keys, glyphs, stands_for_nucleus }
 
 // The offset counts bytes from the start of the transcription.
 pub data UnknownSymbol { symbol: Text, offset: Size }
@@ -41,7 +41,7 @@ pub fn read_words(transcription: Str, symbols: Symbols, syllabics: Syllabics) ->
   claim succeeds == is_well_formed(tokens)
   claim if succeeds { are_words_in(result, tokens) }
   claim if succeeds {
-    result.flat_map(word => sounds_of(word)) == sounds_in(tokens)
+    result.flat_map(word => indexes_of(word)) == indexes_in(tokens)
   }
 
   // What's read can be spelled.
@@ -103,8 +103,8 @@ fn without_brackets(take keys: List<Text>, symbols: Symbols) -> List<Text> {
 pub fn outer_brackets(keys: [Text], symbols: Symbols) -> (Size, Size)? {
   first = try keys.find_where(key => key != " ")
   last = try keys.find_last_where(key => key != " ")
-  is_pair = first < last and (keys[first], keys[last]) is ("/", "/") | ("[", "]")
-  if is_pair and [first, last].all(at => symbols.meaning_of(keys[at..at + 1]) is none) {
+  are_brackets = first < last and (keys[first], keys[last]) is ("/", "/") | ("[", "]")
+  if are_brackets and [first, last].all(at => symbols.meaning_of(keys[at..at + 1]) is none) {
     return (first, last)
   }
 
@@ -122,7 +122,7 @@ fn words_of(tokens: [Token], written: [Text]) -> List<List<Phone>> {
   claim succeeds == is_well_formed(tokens)
   claim if succeeds { are_words_in(result, tokens) }
   claim if succeeds {
-    result.flat_map(word => sounds_of(word)) == sounds_in(tokens)
+    result.flat_map(word => indexes_of(word)) == indexes_in(tokens)
   }
 
   if tokens.any(token => token.meaning is none) {
@@ -131,7 +131,7 @@ fn words_of(tokens: [Token], written: [Text]) -> List<List<Phone>> {
 
   var words = List<List<Phone>>(), start: Size = 0
   while start < tokens.size {
-    invariant words.flat_map(word => sounds_of(word)) == sounds_in(tokens[..start])
+    invariant words.flat_map(word => indexes_of(word)) == indexes_in(tokens[..start])
     invariant words.size <= words_in(tokens).size
       and words_in(tokens)[words.size..] == words_in(tokens[start..])
     invariant every at, word in words {
@@ -179,7 +179,7 @@ fn word_of(tokens: [Token], written: [Text]) -> List<Phone> {
   claim if succeeds { is_made_of(result, tokens) }
   claim succeeds == is_valid_word(tokens)
   claim if succeeds { result == phones_in(tokens) }
-  claim if succeeds { sounds_of(result) == sounds_in(tokens) }
+  claim if succeeds { indexes_of(result) == indexes_in(tokens) }
 
   // No stress mark is lost, and none is made up.
   claim if succeeds { primaries_of(result) == primaries_in(tokens) }
@@ -194,7 +194,8 @@ fn word_of(tokens: [Token], written: [Text]) -> List<Phone> {
   for at, token in tokens {
     // The word has the phones so far, and the other variables hold the marks that are waiting.
     invariant word == phones_in(tokens[..at])
-    invariant word.any(phone => phone.kind != :consonant) or not tokens[..at].any(marks_nucleus)
+    invariant word.any(phone => phone.kind != :consonant)
+      or not tokens[..at].any(stands_for_nucleus)
     invariant stress == stress_after(tokens[..at])
     invariant primaries_of(word) + (if stress == :primary { 1 } else { 0 })
       == primaries_in(tokens[..at])
@@ -270,9 +271,10 @@ fn excerpt(tokens: [Token], written: [Text]) -> Text {
   written[tokens[0].start..tokens[tokens.size - 1].end].join("")
 }
 
-pub spec fn sounds_of(word: [Phone]) -> [Size] { word.map(phone => phone.sound) }
+// These two give each sound's index in the table, in order.
+pub spec fn indexes_of(word: [Phone]) -> [Size] { word.map(phone => phone.sound) }
 
-pub spec fn sounds_in(tokens: [Token]) -> [Size] {
+pub spec fn indexes_in(tokens: [Token]) -> [Size] {
   tokens.flat_map(token => if token.meaning is some(:sound(sound, _)) { [sound] } else { [] })
 }
 
@@ -318,7 +320,7 @@ pub spec fn phones_in(tokens: [Token]) -> [Phone] {
 spec fn stress_after(tokens: [Token]) -> Stress {
   last = tokens.last() else return :unstressed
   if last.meaning is some(:stress(level)) { return level }
-  if marks_nucleus(last) { :unstressed } else { stress_after(tokens[..tokens.size - 1]) }
+  if stands_for_nucleus(last) { :unstressed } else { stress_after(tokens[..tokens.size - 1]) }
 }
 
 // The marks since the last sound.
@@ -354,9 +356,9 @@ spec fn has_nucleus_between_breaks(word: [Phone]) -> Bool {
 
 // The word has a nucleus, and so has each part between dots that has any sound.
 spec fn has_nuclei(tokens: [Token]) -> Bool {
-  tokens.any(marks_nucleus)
+  tokens.any(stands_for_nucleus)
     and every part in tokens.split_where(token => token.meaning == :syllable_break) {
-      part.any(marks_nucleus) or not part.any(token => token.meaning is some(:sound(_, _)))
+      part.any(stands_for_nucleus) or not part.any(token => token.meaning is some(:sound(_, _)))
     }
 }
 
@@ -369,22 +371,19 @@ spec fn has_nucleus_for_each_stress(tokens: [Token]) -> Bool {
 // A nucleus comes before any stress mark does.
 spec fn awaits_nucleus(tokens: [Token]) -> Bool {
   first = tokens.first() else return false
-  marks_nucleus(first) or (first.meaning is not some(:stress(_)) and awaits_nucleus(tokens[1..]))
+  stands_for_nucleus(first)
+    or (first.meaning is not some(:stress(_)) and awaits_nucleus(tokens[1..]))
 }
 
 proof fn parts_between_stresses(tokens: [Token]) {
   spec parts = tokens.split_where(token => token.meaning is some(:stress(_)))
 
-  claim parts[0].any(marks_nucleus) == awaits_nucleus(tokens)
-  claim parts[1..].all(part => part.any(marks_nucleus)) == has_nucleus_for_each_stress(tokens)
+  claim parts[0].any(stands_for_nucleus) == awaits_nucleus(tokens)
+  claim parts[1..].all(part => part.any(stands_for_nucleus)) == has_nucleus_for_each_stress(tokens)
 
   if tokens.find_where(token => token.meaning is some(:stress(_))) is some(at) {
     parts_between_stresses(tokens[at + 1..])
   }
-}
-
-spec fn marks_nucleus(token: Token) -> Bool {
-  token.meaning is some(:sound(_, :vowel | :short_vowel | :syllabic_consonant))
 }
 
 spec fn are_in_order(tokens: [Token], size: Int) -> Bool {

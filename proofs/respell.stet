@@ -28,7 +28,7 @@ proof fn words_keep_their_sounds(
   require every at, word in words { respeller.spells_each(sounds_of(word), phones[at]) }
   claim respeller.are_sounds(
     words.flat_map(word => sounds_of(word)),
-    phones.flat_map(word => transcription.sounds_of(word)),
+    phones.flat_map(word => transcription.indexes_of(word)),
   )
 
   if words.size > 0 {
@@ -39,12 +39,12 @@ proof fn words_keep_their_sounds(
 proof fn pairs_keep_their_sounds(listed: pairs.Pairs, read: [List<Phone>], written: [List<Phone>]) {
   require read.size == written.size
   require every at, word in read {
-    listed.accounts_for(transcription.sounds_of(word), transcription.sounds_of(written[at]))
+    listed.accounts_for(transcription.indexes_of(word), transcription.indexes_of(written[at]))
   }
 
   claim listed.accounts_for(
-    read.flat_map(word => transcription.sounds_of(word)),
-    written.flat_map(word => transcription.sounds_of(word)),
+    read.flat_map(word => transcription.indexes_of(word)),
+    written.flat_map(word => transcription.indexes_of(word)),
   )
 
   if read.size > 0 {
@@ -52,16 +52,16 @@ proof fn pairs_keep_their_sounds(listed: pairs.Pairs, read: [List<Phone>], writt
     pairs_keep_their_sounds(listed, read[..last], written[..last])
     pairs.accounts_for_both(
       listed,
-      read[..last].flat_map(word => transcription.sounds_of(word)),
-      written[..last].flat_map(word => transcription.sounds_of(word)),
-      transcription.sounds_of(read[last]),
-      transcription.sounds_of(written[last]),
+      read[..last].flat_map(word => transcription.indexes_of(word)),
+      written[..last].flat_map(word => transcription.indexes_of(word)),
+      transcription.indexes_of(read[last]),
+      transcription.indexes_of(written[last]),
     )
   }
 }
 
-proof fn join_is_joined(spellings: [Text]) {
-  claim spellings.join("") == misleading.joined(spellings)
+proof fn join_gives_letters(spellings: [Text]) {
+  claim spellings.join("") == misleading.letters_of(spellings)
 
-  if spellings.size > 0 { join_is_joined(spellings[..spellings.size - 1]) }
+  if spellings.size > 0 { join_gives_letters(spellings[..spellings.size - 1]) }
 }

@@ -144,7 +144,7 @@ test "with no vowel after its r, an American word is respelled as the British on
 }
 
 // The first symbol of each sound in a respelling, in order.
-fn sounds_in(text: Str, respeller: Respeller) -> List<Text> {
+fn first_symbols_in(text: Str, respeller: Respeller) -> List<Text> {
   syllables = respeller.respell(text).words.flat_map(word => word)
   syllables.flat_map(syllable => syllable.sounds.map(sound => sound.symbol))
 }
@@ -156,16 +156,17 @@ test "an r stays a sound of its own before any vowel or syllabic consonant, or a
   mark = each("", ".", "ˈ", "ˌ", ".ˈ")
   for next in scheme.sounds.filter(sound => sound.kind != :consonant) {
     symbol = next.symbols[0]
-    expect sounds_in("ˈt{vowel}r{mark}{symbol}", respeller) == ["t", vowel, "r", symbol]
+    expect first_symbols_in("ˈt{vowel}r{mark}{symbol}", respeller) == ["t", vowel, "r", symbol]
   }
 
   if mark != "" {
-    expect sounds_in("ˈt{vowel}{mark}rjuː", respeller) == ["t", vowel, "r", "j", "uː"]
+    expect first_symbols_in("ˈt{vowel}{mark}rjuː", respeller) == ["t", vowel, "r", "j", "uː"]
   }
 }
 
 test "a vowel that ends in ɪ or ʊ keeps it before an r" {
   respeller = Respeller(respell.english())
   vowel = each("eɪ", "aɪ", "ʌɪ", "ɔɪ", "oʊ", "əʊ", "aʊ")
-  expect sounds_in("ˈ{vowel}rd", respeller) == sounds_in(vowel, respeller) + ["r", "d"]
+  expect first_symbols_in("ˈ{vowel}rd", respeller)
+    == first_symbols_in(vowel, respeller) + ["r", "d"]
 }

@@ -45,18 +45,18 @@ proof fn step_keeps_total(avoider: Avoider, draft: Draft, next: Draft, rest: [Te
   claim avoider.total(draft, rest) - draft.faults
     == avoider.ending_among(draft.tail, rest[0]).size + avoider.total(next, rest[1..]) - next.faults
 
-  prove joined(rest) + "-" == rest[0] + (joined(rest[1..]) + "-")
+  prove letters_of(rest) + "-" == rest[0] + (letters_of(rest[1..]) + "-")
 
-  endings_add_up(avoider, draft.tail, rest[0], joined(rest[1..]) + "-")
-  tail_is_enough(avoider, draft.tail + rest[0], joined(rest[1..]) + "-")
+  endings_add_up(avoider, draft.tail, rest[0], letters_of(rest[1..]) + "-")
+  tail_is_enough(avoider, draft.tail + rest[0], letters_of(rest[1..]) + "-")
 }
 
 proof fn first_draft_counts_all(avoider: Avoider, first: Draft, chosen: [Text]) {
   require first.tail == avoider.tail_of("-"), first.faults == avoider.ending_among([], "-").size
-  claim avoider.total(first, chosen) == avoider.found(joined(chosen)).size
+  claim avoider.total(first, chosen) == avoider.found(letters_of(chosen)).size
 
-  endings_add_up(avoider, [], "-", joined(chosen) + "-")
-  tail_is_enough(avoider, "-", joined(chosen) + "-")
+  endings_add_up(avoider, [], "-", letters_of(chosen) + "-")
+  tail_is_enough(avoider, "-", letters_of(chosen) + "-")
 }
 
 proof fn no_choice_is_better(
@@ -121,7 +121,7 @@ proof fn cheapest_draft_is_best_choice(
   chosen: [Text],
 ) {
   spec house = house_of(offers)
-  spec fewest = avoider.found(joined(chosen)).size
+  spec fewest = avoider.found(letters_of(chosen)).size
   spec departed = departures(chosen, house)
 
   require avoider.are_drafts_for(drafts, offers), avoider.is_cheapest(best, drafts[offers.size])
@@ -130,7 +130,7 @@ proof fn cheapest_draft_is_best_choice(
 
   claim every other: List<Text> {
     if is_choice(other, offers) {
-      is_no_worse(fewest, departed, avoider.found(joined(other)).size, departures(other, house))
+      is_no_worse(fewest, departed, avoider.found(letters_of(other)).size, departures(other, house))
     }
   } by {
     first_draft_counts_all(avoider, drafts[0][0], chosen)
@@ -145,7 +145,7 @@ proof fn cheapest_draft_is_best_choice(
   // This cites the lemmas again. Using the first claim takes a search that fails in an importer.
   prove every at, letters in chosen {
     if have_house_spellings(offers) and house[at] is some(own) and letters != own {
-      fewest < avoider.found(joined(chosen[..at] + [own] + chosen[at + 1..])).size
+      fewest < avoider.found(letters_of(chosen[..at] + [own] + chosen[at + 1..])).size
     }
   } by {
     if have_house_spellings(offers) and house[at] is some(own) {
