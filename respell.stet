@@ -1,8 +1,11 @@
 // Rewrites phonetic transcriptions as respellings that anyone can read, such as fuh-NET-ik.
+//
+// This file has just the public types and calls. Their helpers are in respell/, and the steps that
+// those use are in core/.
 
 pub module
 
-part core/promises, proofs/respell
+part respell/words, respell/syllables, respell/keys, respell/readings, proofs/respell
 
 import unicode
 import ./core/entries { Variant }
@@ -148,63 +151,6 @@ pub fn Respeller.respell_entry(self, text: Str) -> Entry fails EntryError {
   entry_of(@shown_readings(entries.variants_of(text, @inventory)))
 }
 
-fn entry_of(take readings: List<Respelling>) -> Entry {
-  claim result.readings == old readings and shows_its_readings(result)
-
-  Entry {
-    text: readings.map(reading => reading.text).join(" or "),
-    key: key_for(sounds_in(readings.flat_map(reading => reading.words))),
-    readings,
-  }
-}
-
-fn Respeller.shown_readings(self, variants: [Variant]) -> List<Respelling> {
-  claim succeeds == every variant in variants { @respell(variant.full) returns _ }
-  claim if succeeds { result == @shown_for(variants) }
-  claim if succeeds { @has_full_readings(result, variants) }
-
-  var readings = List<Respelling>()
-  for at, variant in variants {
-    invariant readings == variants[..at].flat_map(earlier => @readings_in(earlier))
-    invariant @has_full_readings(readings, variants[..at])
-
-    readings.append(@readings_of(variant))
-  }
-
-  without_repeats(readings)
-}
-
-// Returns the full reading, and then any short one that isn't refused.
-fn Respeller.readings_of(self, variant: Variant) -> List<Respelling> {
-  claim succeeds == (@respell(variant.full) returns _)
-  claim if succeeds { result == @readings_in(variant) }
-
-  full = @respell(variant.full) catch reason {
-    if reason is :empty { fail EntryError.empty_variant(variant.offset) }
-    fail EntryError.refused_variant(variant.offset, reason)
-  }
-
-  shortened = variant.short else return [full]
-  short = @respell(shortened) catch _ { return [full] }
-  [full, short]
-}
-
-// Keeps the first reading with each text.
-fn without_repeats(take readings: List<Respelling>) -> List<Respelling> {
-  claim result == first_of_each_text(old readings)
-
-  var kept = List<Respelling>(), shown = Set<Text>()
-  for reading in take readings {
-    invariant every text: Text { shown.has(text) == kept.any(earlier => earlier.text == text) }
-
-    if shown.has(reading.text) { continue }
-    shown.add(reading.text)
-    kept.push(reading)
-  }
-
-  kept
-}
-
 // Returns one key for a whole directory or glossary, sorted by spelling. For entries, pass all of
 // their readings.
 pub fn combined_key(respellings: [Respelling]) -> List<SpelledSound> {
@@ -224,109 +170,12 @@ pub fn combined_key(respellings: [Respelling]) -> List<SpelledSound> {
   lines.keys().sorted_by(line => (line.letters[..], line.symbol[..]))
 }
 
-fn sounds_in(words: [List<Syllable>]) -> List<SpelledSound> {
-  claim result == words.flat_map(word => sounds_of(word))
-
-  words.flat_map(word => word.flat_map(syllable => syllable.sounds))
-}
-
-// Lists each spelling of each sound once, in order of first use.
-fn key_for(sounds: [SpelledSound]) -> List<SpelledSound> {
-  claim is_key_for(result, sounds)
-
-  Set.of(sounds).keys()
-}
-
-fn Respeller.spell_word(self, word: [Phone]) -> List<Syllable> {
-  proved require word.any(phone => phone.kind != :consonant)
-  proved require every phone in word { @inventory.has_sound(phone.sound, phone.kind) }
-  claim never panics except [misleading.faults_after]
-  claim @respells(result, word)
-  claim @is_well_divided(result)
-
-  spans = syllables.divide(word, @inventory.onsets)
-  var spelled = List<Syllable>()
-  for at, span in spans {
-    invariant @spells_each(sounds_of(spelled), word[..if at == 0 { 0 } else { spans[at - 1].end }])
-    invariant spelled.size == at
-    invariant every i in 0..at {
-      @fills(spelled[i], word, spans[i]) and start_of(spelled, i) == spans[i].start
-    }
-
-    invariant every i in 0..at {
-      @is_well_spelled(spelled[i], word[spans[i].start..spans[i].end], i == 0, i == spans.size - 1)
-    }
-
-    spelled.push(@spell_syllable(word, span))
-  }
-
-  prove every i in 1..spelled.size { @may_follow(spelled[i], spelled[i - 1]) } by {
-    boundary_does_no_harm(self, word, spelled[i - 1], spans[i - 1], spelled[i], spans[i])
-  }
-
-  spelled
-}
-
-fn Respeller.spell_syllable(self, word: [Phone], span: Span) -> Syllable {
-  proved require syllables.has_one_nucleus(word, span)
-  proved require every phone in word { @inventory.has_sound(phone.sound, phone.kind) }
-  claim never panics except [misleading.faults_after]
-  claim @fills(result, word, span)
-  claim @is_well_spelled(result, word[span.start..span.end], span.start == 0, span.end == word.size)
-
-  own = word[span.start..span.end]
-  offers = List.filled_by(own.size, at => @offer_for(word, span, span.start + at))
-  chosen = @inventory.avoider.choose(offers)
-  syllable = Syllable {
-    sounds: List.filled_by(own.size, at => @spelled_sound(own[at], chosen[at])),
-    stress: word[span.nucleus].stress,
-    misleading: @inventory.avoider.found_in(chosen.join("")),
-  }
-
-  spec is_first = span.start == 0
-  spec is_last = span.end == word.size
-  prove @fills(syllable, word, span)
-  prove syllable.sounds.map(sound => sound.letters) == chosen
-  prove chosen.join("") == misleading.letters_of(chosen) by { join_gives_letters(chosen) }
-  prove every at in 0..own.size {
-    place_of(syllable, at, is_first, is_last) == positions.place_in(word, span, span.start + at)
-  }
-
-  prove misleading.house_of(offers) == own.map(phone => @house_spelling(phone))
-  prove every other: List<Text> {
-    @may_spell(other, syllable, own, is_first, is_last) == misleading.is_choice(other, offers)
-  }
-
-  syllable
-}
-
-// The table's spellings stay on offer after a house spelling, to avoid a misleading sequence.
-fn Respeller.offer_for(self, word: [Phone], span: Span, at: Size) -> Offer {
-  proved require span.start <= at < span.end <= word.size
-
-  sound = word[at].sound
-  spellings = positions.offered(@inventory.sounds[sound].spellings, word, span, at)
-  house = @inventory.house_spellings.get(sound) else return Offer { spellings }
-  Offer { spellings: [house] + spellings, house }
-}
-
-fn Respeller.spelled_sound(self, phone: Phone, letters: Str) -> SpelledSound {
-  sound = @inventory.sounds[phone.sound]
-  SpelledSound { symbol: sound.symbols[0], kind: phone.kind, letters, example: sound.example }
-}
-
 pub Syllable is Shown {
   fn text(self) -> Text {
     claim result == if @stress == :primary { unicode.upper(@letters()) } else { @letters() }
 
     if @stress == :primary { unicode.upper(@letters()) } else { @letters() }
   }
-}
-
-fn Syllable.letters(self) -> Text {
-  claim result == @sounds.flat_map(sound => sound.letters.bytes)
-
-  @sounds.map(sound => sound.letters).join("")
 }
 
 // A line of the key, such as "uh: a in about".

@@ -2,6 +2,8 @@
 //
 // Each is plain text, which is then read from scratch, so it's respelled just as if it were typed.
 
+part proofs/entries
+
 import ./inventory { Inventory }
 import ./symbols { Symbols, Token, glyph_keys, glyphs, keys_of }
 import ./transcription { TranscriptionError, UnknownSymbol, outer_brackets, tokens_of }
@@ -233,10 +235,4 @@ spec fn bytes_of(parts: [Part]) -> [u8] { parts.flat_map(part => part.text.bytes
 spec fn without_parentheses(pieces: [Piece], symbols: Symbols) -> [u8] {
   has_parts = symbols.meaning_of(["("]) is none and symbols.meaning_of([")"]) is none
   pieces.flat_map(piece => if has_parts and piece.key is "(" | ")" { [] } else { piece.text.bytes })
-}
-
-proof fn join_has_each_part(parts: [Part]) {
-  claim parts.map(part => part.text).join("") == bytes_of(parts)
-
-  if parts.size > 0 { join_has_each_part(parts[..parts.size - 1]) }
 }

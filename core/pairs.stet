@@ -3,6 +3,8 @@
 //
 // This can't be left to the search for symbols, since it depends on the rest of the word.
 
+part proofs/pairs
+
 import ./phones { Kind, Phone, Stress }
 import ./transcription { indexes_of }
 
@@ -129,27 +131,4 @@ spec fn marks_of(word: [Phone]) -> [(Bool, Stress)] {
   word
     .map(phone => (phone.follows_break, phone.stress))
     .filter(mark => mark != (false, :unstressed))
-}
-
-pub proof fn accounts_for_both(
-  pairs: Pairs,
-  read: [Size],
-  written: [Size],
-  more_read: [Size],
-  more_written: [Size],
-) {
-  require pairs.accounts_for(read, written), pairs.accounts_for(more_read, more_written)
-  claim pairs.accounts_for(read + more_read, written + more_written)
-
-  if more_read.size > 0 {
-    before = more_read[..more_read.size - 1]
-    end = more_written.size
-    if end >= 1 and pairs.accounts_for(before, more_written[..end - 1]) {
-      accounts_for_both(pairs, read, written, before, more_written[..end - 1])
-    }
-
-    if end >= 2 and pairs.accounts_for(before, more_written[..end - 2]) {
-      accounts_for_both(pairs, read, written, before, more_written[..end - 2])
-    }
-  }
 }

@@ -1,5 +1,7 @@
 // Reads a phonetic transcription as words of phones.
 
+part proofs/transcription
+
 import ./phones { Phone, Stress }
 import ./syllabics { Syllabics }
 import ./symbols { Meaning, Symbols, Token, covers, glyph_keys, glyphs, stands_for_nucleus }
@@ -373,17 +375,6 @@ spec fn awaits_nucleus(tokens: [Token]) -> Bool {
   first = tokens.first() else return false
   stands_for_nucleus(first)
     or (first.meaning is not some(:stress(_)) and awaits_nucleus(tokens[1..]))
-}
-
-proof fn parts_between_stresses(tokens: [Token]) {
-  spec parts = tokens.split_where(token => token.meaning is some(:stress(_)))
-
-  claim parts[0].any(stands_for_nucleus) == awaits_nucleus(tokens)
-  claim parts[1..].all(part => part.any(stands_for_nucleus)) == has_nucleus_for_each_stress(tokens)
-
-  if tokens.find_where(token => token.meaning is some(:stress(_))) is some(at) {
-    parts_between_stresses(tokens[at + 1..])
-  }
 }
 
 spec fn are_in_order(tokens: [Token], size: Int) -> Bool {
