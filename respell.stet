@@ -16,7 +16,9 @@ import ./core/phones { Phone }
 import ./core/positions { Place }
 import ./core/scheme
 import ./core/syllables { Span }
+import ./core/symbols
 import ./core/transcription
+import ./core/unknown
 
 pub type Scheme = scheme.Scheme
 pub type Sound = scheme.Sound
@@ -37,7 +39,7 @@ pub type LineProblem = scheme.LineProblem
 pub type SchemeError = inventory.SchemeError
 pub type TranscriptionError = transcription.TranscriptionError
 pub type EntryError = entries.EntryError
-pub type UnknownSymbol = transcription.UnknownSymbol
+pub type UnknownSymbol = unknown.UnknownSymbol
 
 pub type Respeller { inventory: Inventory }
 
@@ -83,7 +85,7 @@ pub fn Respeller.respell(self, text: Str) -> Respelling fails TranscriptionError
 
   // The two exceptions are counts, of bytes and of misleading sequences, which would have to pass
   // 2^56.
-  claim never panics except [transcription.offset_after, misleading.faults_after]
+  claim never panics except [symbols.offset_after, misleading.faults_after]
 
   // Each word is the respelling of the one that was written in its place, with its pairs joined.
   claim if succeeds {

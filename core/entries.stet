@@ -5,8 +5,9 @@
 part proofs/entries
 
 import ./inventory { Inventory }
-import ./symbols { Symbols, Token, glyph_keys, glyphs, keys_of }
-import ./transcription { TranscriptionError, UnknownSymbol, outer_brackets, tokens_of }
+import ./symbols { Symbols, Token, glyph_keys, glyphs, keys_of, offsets_of }
+import ./transcription { TranscriptionError, outer_brackets, tokens_of }
+import ./unknown { UnknownSymbol, not_in_table }
 
 // Each offset counts bytes from the start of the entry.
 pub type EntryError =
@@ -20,8 +21,7 @@ pub type EntryError =
 pub EntryError is Shown {
   fn text(self) -> Text {
     match self {
-      :unknown_symbols(found) =>
-        "not in the table: {found.map(each => "{each} at byte {each.offset}").join(", ")}"
+      :unknown_symbols(found) => not_in_table(found, with_offsets: true)
       :empty_parentheses(offset) => "the parentheses at byte {offset} are empty"
       :nested_parenthesis(offset) => "the parenthesis at byte {offset} is inside another pair"
       :unmatched_parenthesis(offset) =>
@@ -83,13 +83,6 @@ fn pieces_of(text: Str) -> List<Piece> {
     key: keys[at],
     offset: offsets[at],
   })
-}
-
-// Returns where each of these begins if they're joined, and then where the last one ends.
-fn offsets_of(texts: [Text]) -> List<Size> {
-  var offsets: List<Size> = [0]
-  for at, text in texts { offsets.push(offsets[at] + text.size) }
-  offsets
 }
 
 fn text_of(pieces: [Piece]) -> Text { pieces.map(piece => piece.text).join("") }

@@ -23,6 +23,18 @@ pub fn glyphs(text: Str) -> List<Text> {
   found
 }
 
+// Returns the byte at which each glyph of a text begins, and then the text's size.
+pub fn offsets_of(written: [Text]) -> List<Size> {
+  claim result.size == written.size + 1
+
+  var offsets: List<Size> = [0]
+  for at, glyph in written { offsets.push(offset_after(offsets[at], glyph)) }
+  offsets
+}
+
+// This can't overflow, since it stays within the text, but that isn't proved.
+fn offset_after(offset: Size, glyph: Str) -> Size { offset + glyph.size }
+
 // Gives glyphs one form, however their accents were encoded and whatever kind of space they are.
 pub fn glyph_keys(written: [Text]) -> List<Text> {
   written.map(glyph => if unicode.trim(glyph).is_empty() { " " } else { unicode.nfd(glyph) })

@@ -4,10 +4,10 @@ part proofs/transcription
 
 import ./phones { Phone, Stress }
 import ./syllabics { Syllabics }
-import ./symbols { Meaning, Symbols, Token, covers, glyph_keys, glyphs, stands_for_nucleus }
-
-// The offset counts bytes from the start of the transcription.
-pub data UnknownSymbol { symbol: Text, offset: Size }
+import ./symbols {
+  Meaning, Symbols, Token, covers, glyph_keys, glyphs, offsets_of, stands_for_nucleus,
+}
+import ./unknown { UnknownSymbol, not_in_table }
 
 // A case with a Text holds the word that's at fault, as it was written.
 pub type TranscriptionError =
@@ -16,18 +16,10 @@ pub type TranscriptionError =
   | stray_stress(Text)
   | empty
 
-pub UnknownSymbol is Shown {
-  fn text(self) -> Text {
-    // The code points tell look-alikes apart, such as g and ɡ, and reveal invisible characters.
-    codes = @symbol.char_list().map(char => "U+{Int(char).hex(4).upper_ascii()}")
-    "“{@symbol}” ({codes.join(" ")})"
-  }
-}
-
 pub TranscriptionError is Shown {
   fn text(self) -> Text {
     match self {
-      :unknown_symbols(found) => "not in the table: {found.map(each => each.text()).join(", ")}"
+      :unknown_symbols(found) => not_in_table(found, with_offsets: false)
       :no_vowel(word) => "a syllable of “{word}” has no vowel or syllabic consonant"
       :stray_stress(word) => "a stress mark in “{word}” has no syllable of its own"
       :empty => "the transcription is empty"
@@ -47,7 +39,7 @@ pub fn read_words(transcription: Str, symbols: Symbols, syllabics: Syllabics) ->
   }
 
   // What's read can be spelled.
-  claim never panics except [offset_after]
+  claim never panics except [symbols.offset_after]
   claim if succeeds {
     every word in result { word.any(phone => phone.kind != :consonant) }
   }
@@ -115,7 +107,7 @@ pub fn outer_brackets(keys: [Text], symbols: Symbols) -> (Size, Size)? {
 
 fn words_of(tokens: [Token], written: [Text]) -> List<List<Phone>> {
   proved require are_in_order(tokens, written.size)
-  claim never panics except [offset_after]
+  claim never panics except [symbols.offset_after]
   claim if succeeds {
     every word in result { is_made_of(word, tokens) }
   }
@@ -161,18 +153,11 @@ fn unknown_symbols(tokens: [Token], written: [Text]) -> List<UnknownSymbol> {
   proved require are_in_order(tokens, written.size)
   claim result.size == tokens.count(token => token.meaning is none)
 
-  var found = List<UnknownSymbol>(), offset: Size = 0
-  for token in tokens {
-    symbol = written[token.start..token.end].join("")
-    if token.meaning is none { found.push(UnknownSymbol { symbol, offset }) }
-    offset = offset_after(offset, symbol)
-  }
-
-  found
+  offsets = offsets_of(written)
+  tokens
+    .filter(token => token.meaning is none)
+    .map(token => UnknownSymbol { symbol: excerpt([token], written), offset: offsets[token.start] })
 }
-
-// This can't overflow, since it stays within the text, but that isn't proved.
-fn offset_after(offset: Size, symbol: Str) -> Size { offset + symbol.size }
 
 fn word_of(tokens: [Token], written: [Text]) -> List<Phone> {
   proved require tokens.size > 0 and are_in_order(tokens, written.size)
