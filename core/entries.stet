@@ -4,9 +4,10 @@
 
 part proofs/entries
 
+import ./brackets { outer_brackets }
 import ./inventory { Inventory }
 import ./symbols { Symbols, Token, glyph_keys, glyphs, keys_of, offsets_of }
-import ./transcription { TranscriptionError, outer_brackets, tokens_of }
+import ./transcription { TranscriptionError, tokens_of }
 import ./unknown { UnknownSymbol, not_in_table }
 
 // Each offset counts bytes from the start of the entry.
