@@ -10,11 +10,11 @@ cd "$project"
 stet new . tool empty >/dev/null
 stet add "$package" local/respell
 
-# Releases the program on standard input, and checks the first line that it prints.
+# Releases the program on standard input, and checks what it prints.
 release() {
   cat >src/main.stet
   stet release
-  printed=$(out/main | sed -n 1p)
+  printed=$(out/main)
   if [ "$printed" != "$1" ]; then
     echo "the released program printed '$printed', and not '$1'" >&2
     exit 1
@@ -30,9 +30,16 @@ expect_no_proofs() {
   fi
 }
 
-# README.md's first example.
-awk '/^```stet/ { is_inside = 1; next } is_inside && /^```/ { exit } is_inside' \
-  "$package/README.md" | release fuh-NET-ik
+# Prints README.md's first block in this language.
+first_block() {
+  awk -v fence='```'"$1" '
+    $0 == fence { is_inside = 1; next }
+    is_inside && /^```/ { exit }
+    is_inside' "$package/README.md"
+}
+
+# README.md's first example has to print just what's shown below it.
+first_block stet | release "$(first_block text)"
 expect_no_proofs
 
 release fuh-NET-ik <<'END'
