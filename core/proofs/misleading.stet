@@ -133,7 +133,6 @@ proof fn cheapest_draft_is_best_choice(
       is_no_worse(fewest, departed, avoider.found(letters_of(other)).size, departures(other, house))
     }
   } by {
-    first_draft_counts_all(avoider, drafts[0][0], chosen)
     no_choice_is_better(avoider, drafts, offers, other, 0, 0, fewest, departed)
     first_draft_counts_all(avoider, drafts[0][0], other)
   }
@@ -150,6 +149,8 @@ proof fn cheapest_draft_is_best_choice(
   } by {
     if have_house_spellings(offers) and house[at] is some(own) {
       restored = chosen[..at] + [own] + chosen[at + 1..]
+
+      // The proof passes here without this, but it spares an importer a search.
       putting_back_is_a_choice(chosen, offers, at, own)
       no_choice_is_better(avoider, drafts, offers, restored, 0, 0, fewest, departed)
       first_draft_counts_all(avoider, drafts[0][0], restored)

@@ -14,8 +14,6 @@ fn phones_of(tokens: [Token]) -> List<Phone> {
   for at, token in tokens {
     // The word has the phones so far, and the other variables hold the marks that are waiting.
     invariant word == phones_in(tokens[..at])
-    invariant word.any(phone => phone.kind != :consonant)
-      or not tokens[..at].any(stands_for_nucleus)
     invariant stress == stress_after(tokens[..at])
     invariant follows_dot == marks_after(tokens[..at]).any(mark => mark is :syllable_break)
     invariant follows_stress == marks_after(tokens[..at]).any(mark => mark is :stress(_))
